@@ -1,0 +1,116 @@
+// Looks for a second answer to a puzzle, by working from both ends.
+//
+// One search goes down from the kites, and the other up from the owners, each trying all that a
+// cloud could hide. Where they meet, two halves make an answer if they put the lines in the same
+// order and their swaps add up to the total. So each search only has to cross half of the clouds.
+import ./braid { Order, Swaps }
+import ./puzzle { Level, Puzzle, allows, hidden_above, order_above, solves }
+
+// All that matters about one way of getting from an end of the puzzle to some level.
+data Trail {
+  order: Order,
+  hidden_swaps: Int,  // how many it has put behind clouds
+  has_strayed: Bool,  // whether it has differed from the key
+}
+
+// Whether any placement but `key` solves the puzzle.
+pub fn has_second_answer(puzzle: Puzzle, key: [Swaps]) -> Bool {
+  proved require solves(puzzle, key)
+  claim if not result { is_only_answer(puzzle, key) }
+
+  var from_top = start_at(braid.first_order), top = 0
+  var from_bottom = start_at(puzzle.final_order), bottom = key.size
+  while top < bottom {
+    invariant 0 <= top <= bottom <= key.size
+    invariant covers_top(from_top, puzzle, key, top)
+    invariant covers_bottom(from_bottom, puzzle, key, bottom)
+
+    // Advancing the smaller side keeps the two about equal, wherever the clouds are.
+    if from_top.size <= from_bottom.size {
+      from_top = cross(from_top, puzzle, top, key[top])
+      top += 1
+    } else {
+      bottom -= 1
+      from_bottom = cross(from_bottom, puzzle, bottom, key[bottom])
+    }
+  }
+
+  can_join(from_top, from_bottom, puzzle.hidden_swaps)
+}
+
+pub spec fn is_only_answer(puzzle: Puzzle, key: [Swaps]) -> Bool {
+  every other: List<Swaps> {
+    if solves(puzzle, other) { other == key }
+  }
+}
+
+fn start_at(order: Order) -> Set<Trail> {
+  Set.of([Trail { order, hidden_swaps: 0, has_strayed: false }])
+}
+
+// Takes each trail across a level in every way that the level allows. This works in either
+// direction, since a level undoes itself.
+fn cross(trails: Set<Trail>, puzzle: Puzzle, at: Int, key_swaps: Swaps) -> Set<Trail> {
+  level = puzzle.levels[at]
+  choices: List<Swaps> = match level {
+    :visible(swaps) => [swaps]
+    :cloud => braid.all_swaps(puzzle.lines)
+  }
+
+  var crossed = Set<Trail>()
+  for trail in trails {
+    for swaps in choices {
+      hidden_swaps = trail.hidden_swaps + if level is :cloud { braid.swap_count(swaps) } else { 0 }
+      if hidden_swaps > puzzle.hidden_swaps { continue }
+      has_strayed = trail.has_strayed or swaps != key_swaps
+      crossed.add(Trail { order: braid.swapped(trail.order, swaps), hidden_swaps, has_strayed })
+    }
+  }
+
+  crossed
+}
+
+// Whether a trail from each end can be joined into an answer that isn't the key.
+fn can_join(from_top: Set<Trail>, from_bottom: Set<Trail>, total: Int) -> Bool {
+  for upper in from_top {
+    rest = Trail { order: upper.order, hidden_swaps: total - upper.hidden_swaps, has_strayed: true }
+    if from_bottom.has(rest) { return true }
+    if upper.has_strayed and from_bottom.has(Trail { ..rest, has_strayed: false }) { return true }
+  }
+
+  false
+}
+
+spec fn has_trail(trails: Set<Trail>, order: Order, hidden_swaps: Int, has_strayed: Bool) -> Bool {
+  0 <= hidden_swaps <= Int.max_value() and trails.has(Trail { order, hidden_swaps, has_strayed })
+}
+
+spec fn differs(key: [Swaps], other: [Swaps], from: Int, to: Int) -> Bool {
+  any at in from..to { key.get(at) != other.get(at) }
+}
+
+spec fn covers_top(trails: Set<Trail>, puzzle: Puzzle, key: [Swaps], depth: Int) -> Bool {
+  every other: List<Swaps> {
+    if solves(puzzle, other) {
+      has_trail(
+        trails,
+        order_above(other, depth),
+        hidden_above(puzzle.levels, other, depth),
+        differs(key, other, 0, depth),
+      )
+    }
+  }
+}
+
+spec fn covers_bottom(trails: Set<Trail>, puzzle: Puzzle, key: [Swaps], depth: Int) -> Bool {
+  every other: List<Swaps> {
+    if solves(puzzle, other) {
+      has_trail(
+        trails,
+        order_above(other, depth),
+        puzzle.hidden_swaps - hidden_above(puzzle.levels, other, depth),
+        differs(key, other, depth, key.size),
+      )
+    }
+  }
+}
