@@ -6,6 +6,8 @@
 import ./braid { Order, Swaps }
 import ./puzzle { Level, Puzzle, allows, hidden_above, order_above, solves }
 
+part search_proof
+
 // All that matters about one way of getting from an end of the puzzle to some level.
 data Trail {
   order: Order,
@@ -27,14 +29,19 @@ pub fn has_second_answer(puzzle: Puzzle, key: [Swaps]) -> Bool {
 
     // Advancing the smaller side keeps the two about equal, wherever the clouds are.
     if from_top.size <= from_bottom.size {
+      spec before = from_top
       from_top = cross(from_top, puzzle, top, key[top])
+      proof top_advances(before, from_top, puzzle, key, top)
       top += 1
     } else {
       bottom -= 1
+      spec before = from_bottom
       from_bottom = cross(from_bottom, puzzle, bottom, key[bottom])
+      proof bottom_advances(before, from_bottom, puzzle, key, bottom)
     }
   }
 
+  proof second_answers_join(from_top, from_bottom, puzzle, key, top)
   can_join(from_top, from_bottom, puzzle.hidden_swaps)
 }
 
@@ -51,6 +58,11 @@ fn start_at(order: Order) -> Set<Trail> {
 // Takes each trail across a level in every way that the level allows. This works in either
 // direction, since a level undoes itself.
 fn cross(trails: Set<Trail>, puzzle: Puzzle, at: Int, key_swaps: Swaps) -> Set<Trail> {
+  require 0 <= at < puzzle.levels.size
+  claim every trail in trails {
+    has_all_steps(result, trail, puzzle, puzzle.levels[at], key_swaps)
+  }
+
   level = puzzle.levels[at]
   choices: List<Swaps> = match level {
     :visible(swaps) => [swaps]
@@ -59,7 +71,17 @@ fn cross(trails: Set<Trail>, puzzle: Puzzle, at: Int, key_swaps: Swaps) -> Set<T
 
   var crossed = Set<Trail>()
   for trail in trails {
-    for swaps in choices {
+    invariant every done in trails {
+      _rest.has(done) or has_all_steps(crossed, done, puzzle, level, key_swaps)
+    }
+
+    spec before = crossed
+    for tried, swaps in choices {
+      invariant every kept in before { crossed.has(kept) }
+      invariant every done in choices[..tried] {
+        has_step(crossed, trail, puzzle, level, key_swaps, done)
+      }
+
       hidden_swaps = trail.hidden_swaps + if level is :cloud { braid.swap_count(swaps) } else { 0 }
       if hidden_swaps > puzzle.hidden_swaps { continue }
       has_strayed = trail.has_strayed or swaps != key_swaps
@@ -72,6 +94,8 @@ fn cross(trails: Set<Trail>, puzzle: Puzzle, at: Int, key_swaps: Swaps) -> Set<T
 
 // Whether a trail from each end can be joined into an answer that isn't the key.
 fn can_join(from_top: Set<Trail>, from_bottom: Set<Trail>, total: Int) -> Bool {
+  claim result == any upper in from_top { joins(upper, from_bottom, total) }
+
   for upper in from_top {
     rest = Trail { order: upper.order, hidden_swaps: total - upper.hidden_swaps, has_strayed: true }
     if from_bottom.has(rest) { return true }
@@ -79,38 +103,4 @@ fn can_join(from_top: Set<Trail>, from_bottom: Set<Trail>, total: Int) -> Bool {
   }
 
   false
-}
-
-spec fn has_trail(trails: Set<Trail>, order: Order, hidden_swaps: Int, has_strayed: Bool) -> Bool {
-  0 <= hidden_swaps <= Int.max_value() and trails.has(Trail { order, hidden_swaps, has_strayed })
-}
-
-spec fn differs(key: [Swaps], other: [Swaps], from: Int, to: Int) -> Bool {
-  any at in from..to { key.get(at) != other.get(at) }
-}
-
-spec fn covers_top(trails: Set<Trail>, puzzle: Puzzle, key: [Swaps], depth: Int) -> Bool {
-  every other: List<Swaps> {
-    if solves(puzzle, other) {
-      has_trail(
-        trails,
-        order_above(other, depth),
-        hidden_above(puzzle.levels, other, depth),
-        differs(key, other, 0, depth),
-      )
-    }
-  }
-}
-
-spec fn covers_bottom(trails: Set<Trail>, puzzle: Puzzle, key: [Swaps], depth: Int) -> Bool {
-  every other: List<Swaps> {
-    if solves(puzzle, other) {
-      has_trail(
-        trails,
-        order_above(other, depth),
-        puzzle.hidden_swaps - hidden_above(puzzle.levels, other, depth),
-        differs(key, other, depth, key.size),
-      )
-    }
-  }
 }
