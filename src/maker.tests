@@ -1,0 +1,52 @@
+import ./model
+import ./puzzle { hide }
+
+type FewClouds = Int where 1 <= it <= 3
+
+test "the slow solver finds exactly one answer" (
+  lines: LineCount,
+  levels: LevelCount,
+  clouds: FewClouds,
+  seed: Int,
+) {
+  made = make(Recipe { lines, levels, clouds, seed })
+  expect made.puzzle.lines == lines and made.puzzle.levels.size == levels
+  expect 1 <= made.puzzle.cloud_count() <= clouds
+  expect model.count_answers(made.puzzle) == 1
+}
+
+test "when clouds are left over, hiding any other level would allow a second answer" {
+  lines = each(3, 4)
+  made = make(Recipe { lines, levels: 7, clouds: 7, seed: each(0..5) })
+  levels = List.filled_by(7, at => at)
+  clouds = levels.filter(at => made.puzzle.levels[at] is :cloud)
+  expect 2 <= clouds.size < 7
+  expect model.count_answers(made.puzzle) == 1
+  for at in levels.filter(level => not clouds.has(level)) {
+    expect model.count_answers(hide(lines, made.key, clouds + [at])) > 1
+  }
+}
+
+test "every size has a tangled braid with two clouds, and a swap on each level" {
+  lines = each(3..=8)
+  made = make(Recipe { lines, levels: each(2..=16), clouds: 2, seed: 1 })
+  expect made.puzzle.cloud_count() == 2
+  expect not made.key.has(0)
+  expect List.filled_by(lines, place => made.puzzle.final_order[place] == place).count(it => it)
+    <= 1
+}
+
+test "a line that never swaps, or two that end where they began, isn't tangled enough" {
+  expect is_tangled(3, [0b01, 0b10])
+  expect not is_tangled(3, [0b01])
+  expect not is_tangled(4, [0b101, 0b100])
+}
+
+test "a seed repeats its puzzle, and other seeds make others" {
+  recipe = Recipe { lines: 5, levels: 7, clouds: 3, seed: 0 }
+  expect make(recipe).puzzle == make(recipe).puzzle
+
+  made = List.filled_by(50, seed => make(Recipe { ..recipe, seed }))
+  expect made.all(one => one.puzzle.cloud_count() == 3)
+  expect Set.of(made.map(one => one.key)).size == 50
+}
