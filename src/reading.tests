@@ -1,0 +1,69 @@
+// Reads a sheet back as a pupil would, from where things are drawn and what's written on them.
+
+// A piece of line, from the top down.
+pub data Strand { from: (Int, Int), to: (Int, Int), color: Text }
+
+// A kite or an owner.
+pub data Figure { x: Int, letter: Text, color: Text }
+
+pub data Sheet {
+  kites: List<Figure>,
+  owners: List<Figure>,
+  strands: List<Strand>,
+  rules: List<Int>,   // the heights of the dotted lines above and below the levels
+  clouds: List<Int>,  // the height of each one's top edge
+}
+
+pub fn read_sheet(svg: Str) -> Sheet {
+  Sheet {
+    kites: pieces(svg, `<g class="kite"`).map(piece => figure(piece)),
+    owners: pieces(svg, `<g class="owner"`).map(piece => figure(piece)),
+    strands: pieces(svg, `<path class="strand"`).map(piece => strand(piece)),
+    rules: pieces(svg, `<path class="rule"`).map(piece => numbers(piece, "d")[1]),
+    clouds: pieces(svg, `<path class="cloud"`).map(piece => numbers(piece, "d")[1]),
+  }
+}
+
+// The level at this height, counting from 0.
+pub fn Sheet.level_at(self, y: Int) -> Int { @rules.count(rule => rule <= y) - 1 }
+
+pub fn Sheet.place_at(self, x: Int) -> Int {
+  @kites.find_where(kite => kite.x == x) else panic("no kite is above {x}")
+}
+
+// The swaps that are drawn on a level, or none if its lines don't all cross it.
+pub fn Sheet.swaps_on(self, at: Int) -> Int? {
+  across = @strands.filter(one => one.from.1 == @rules[at] and one.to.1 == @rules[at + 1])
+  moves = across.map(one => (@place_at(one.from.0), @place_at(one.to.0)))
+  if moves.map(move => move.0).sorted() != List.filled_by(@kites.size, place => place) {
+    return none
+  }
+
+  if not moves.all(((from, to)) => (from - to).abs() <= 1 and moves.has((to, from))) { return none }
+  moves.sum(((from, to)) => if to > from { 1 << from } else { 0 })
+}
+
+// The text that follows each use of a marker.
+pub fn pieces(svg: Str, marker: Str) -> List<Text> {
+  copy svg.split_text(marker).map(piece => "{piece}")[1..]
+}
+
+// The whole numbers in the first attribute with this name.
+pub fn numbers(piece: Str, name: Str) -> List<Int> {
+  attribute(piece, name).split_in(ascii_set(" ()MCHa")).filter_map(word => word.to_int())
+}
+
+fn attribute(piece: Str, name: Str) -> Text { pieces(piece, " {name}=\"")[0].cut('"').0 }
+
+fn figure(piece: Str) -> Figure {
+  Figure {
+    x: numbers(piece, "transform")[0],
+    letter: piece.cut_text("</text>").0.last_bytes(1),
+    color: attribute(piece, "stroke"),
+  }
+}
+
+fn strand(piece: Str) -> Strand {
+  [x, y, _, _, _, _, end_x, end_y] = numbers(piece, "d") else panic("a strand is one curve")
+  Strand { from: (x, y), to: (end_x, end_y), color: attribute(piece, "stroke") }
+}

@@ -1,0 +1,173 @@
+// Lays a puzzle out on a page, as SVG.
+import markup
+import ./art { Owner, Point, ink }
+import ./braid { Swaps }
+import ./puzzle { Puzzle }
+
+const page_width = 760
+const sky_top = 150
+const braid_top = 280
+
+// The length of line between the braid and a kite or an owner, which keeps them clear of clouds.
+const tether = 26
+
+// Where the lines and levels of one puzzle go.
+data Grid { lines: Int, levels: Int, column_width: Int, level_height: Int }
+
+fn Grid.new(puzzle: Puzzle) -> Grid {
+  levels = puzzle.levels.size
+  Grid {
+    lines: puzzle.lines,
+    levels,
+    column_width: min(560 / puzzle.lines, 104),
+    // A long braid makes a taller drawing, which is then scaled to the paper.
+    level_height: (560 / levels).clamp(72, 140),
+  }
+}
+
+// A place, once the lines have crossed `depth` levels.
+fn Grid.point(self, place: Int, depth: Int) -> Point {
+  x = page_width / 2 + (2 * place - @lines + 1) * @column_width / 2
+  Point { x, y: braid_top + depth * @level_height }
+}
+
+fn below(point: Point, distance: Int) -> Point { Point { x: point.x, y: point.y + distance } }
+
+// Draws the solver's sheet. It isn't given the key, and its lines are all one color, since colors
+// would show where each one comes out of a cloud.
+pub fn puzzle_svg(puzzle: Puzzle, code: Str) -> Text {
+  grid = Grid(puzzle)
+  var parts = List<Html>()
+  for at, level in puzzle.levels {
+    if level is :cloud { parts.push(cloud(grid, at)) }
+  }
+
+  for at, level in puzzle.levels {
+    parts.push(match level {
+      :visible(swaps) => strands(grid, at, swaps, art.sky, 3, _ => ink)
+      :cloud => loose_ends(grid, at)
+    })
+  }
+
+  swaps = puzzle.hidden_swaps.with_noun("swap", "swaps")
+  clouds = if puzzle.cloud_count() == 1 { "The cloud hides" } else { "Together, the clouds hide" }
+  heading = Heading {
+    title: "Missing Twists in the Braid",
+    lead: "{clouds} exactly {swaps}.",
+    details: [
+      "Draw what's hidden, so that every kite's line reaches the owner with the same letter.",
+      "In a swap, two neighboring lines cross. A line can be in only one swap on each level.",
+    ],
+  }
+
+  page(puzzle, heading, code, parts)
+}
+
+// Draws every line across one level. A line that moves right always passes over the other.
+fn strands(
+  grid: Grid,
+  at: Int,
+  swaps: Swaps,
+  background: Str,
+  width: Int,
+  color_at: fn(Int) -> Text,
+) -> Html {
+  var drawn: Html = ""
+  for place in reverse 0..grid.lines {
+    next = braid.next_place(place, swaps)
+    (from, to) = (grid.point(place, at), grid.point(next, at + 1))
+    if next > place { drawn.add(art.clearing(from, to, background)) }
+    drawn.add(art.strand(from, to, color_at(place), width))
+  }
+
+  drawn
+}
+
+// Ends each line in a dot just inside a cloud, for a pencil to join up.
+fn loose_ends(grid: Grid, at: Int) -> Html {
+  reach = grid.level_height / 5
+  var drawn: Html = ""
+  for place in 0..grid.lines {
+    (top, bottom) = (grid.point(place, at), grid.point(place, at + 1))
+    (entry, exit) = (below(top, reach), below(bottom, -reach))
+    drawn.add("{art.strand(top, entry, ink, 3)}{art.dot(entry, 4, ink)}")
+    drawn.add("{art.strand(exit, bottom, ink, 3)}{art.dot(exit, 4, ink)}")
+  }
+
+  drawn
+}
+
+fn cloud(grid: Grid, at: Int) -> Html {
+  (first, last) = (grid.point(0, at), grid.point(grid.lines - 1, at))
+  art.cloud(
+    Point { x: first.x - 30, y: first.y + 13 },
+    last.x - first.x + 60,
+    grid.level_height - 26,
+    shape: at,
+  )
+}
+
+data Heading { title: Text, lead: Text, details: List<Text> }
+
+// Puts a braid between its kites and owners, on a page that fits both A4 and Letter paper.
+fn page(puzzle: Puzzle, heading: Heading, code: Str, braid_parts: [Html]) -> Text {
+  grid = Grid(puzzle)
+  ground = grid.point(0, grid.levels).y + tether + 104
+  height = ground + 72
+  center = page_width / 2
+  svg: Html = """
+    <svg xmlns="http://www.w3.org/2000/svg" width="190mm" height="250mm" viewBox="0 0 {page_width} {height}" font-family="Helvetica, Arial, sans-serif" text-anchor="middle" stroke-linecap="round" stroke-linejoin="round">
+    <title>{heading.title}</title>
+    <rect width="{page_width}" height="{height}" fill="{art.white}"/>
+    {heading_text(heading)}
+    <rect y="{sky_top}" width="{page_width}" height="{ground - sky_top}" rx="18" fill="{art.sky}"/>
+    <path d="M0 {ground - 20}q190 -26 380 -8t380 -8v62q0 18 -18 18h-724q-18 0 -18 -18z" fill="#c4e6ad"/>
+    {level_marks(grid)}
+    {braid_parts}
+    {kites_and_owners(puzzle, grid)}
+    <text x="{center}" y="{height - 8}" font-size="13" fill="{ink}">Puzzle {code}</text>
+    </svg>
+    """
+  svg.xml() + "\n"
+}
+
+fn heading_text(heading: Heading) -> Html {
+  x = page_width / 2
+  var drawn = art.label(Point { x, y: 42 }, 32, ink, heading.title)
+  drawn.add(art.label(Point { x, y: 79 }, 22, "#b3261e", heading.lead))
+  for row, words in heading.details {
+    drawn.add("""
+      <text x="{x}" y="{108 + row * 22}" font-size="16" fill="{ink}">{words}</text>
+      """)
+  }
+
+  drawn
+}
+
+// Numbers the levels, and rules a faint line between them.
+fn level_marks(grid: Grid) -> Html {
+  var drawn: Html = ""
+  for depth in 0..=grid.levels {
+    y = grid.point(0, depth).y
+    drawn.add("""
+      <path class="rule" d="M16 {y}H{page_width - 16}" stroke="#a9c6de" stroke-dasharray="2 7"/>
+      """)
+    if depth == 0 { continue }
+    middle = Point { x: 36, y: y - grid.level_height / 2 }
+    drawn.add(art.dot(middle, 15, "#56799a"))
+    drawn.add(art.label(below(middle, 6), 16, art.white, "{depth}"))
+  }
+
+  drawn
+}
+
+fn kites_and_owners(puzzle: Puzzle, grid: Grid) -> Html {
+  var drawn: Html = ""
+  for place in 0..grid.lines {
+    (top, bottom) = (grid.point(place, 0), grid.point(place, grid.levels))
+    drawn.add(art.kite(below(top, -tether), tether, Owner.all[place]))
+    drawn.add(art.child(below(bottom, tether), tether, Owner.all[puzzle.final_order[place]]))
+  }
+
+  drawn
+}
