@@ -3,6 +3,7 @@ import markup
 
 pub const ink = "#26364a"
 pub const sky = "#e4f2fc"
+pub const highlighter = "#fff0a0"
 pub const white = "#ffffff"
 
 pub data Point { x: Int, y: Int }
@@ -118,5 +119,20 @@ fn curve(from: Point, to: Point) -> Text {
 pub fn dot(at: Point, radius: Int, color: Str) -> Html {
   """
     <circle cx="{at.x}" cy="{at.y}" r="{radius}" fill="{color}"/>
+    """
+}
+
+// A ring that goes behind a crossing.
+pub fn highlight(at: Point) -> Html {
+  """
+    <circle class="highlight" cx="{at.x}" cy="{at.y}" r="22" fill="{highlighter}" stroke="#e0b000" stroke-width="2"/>
+    """
+}
+
+// An owner's letter, threaded on their line.
+pub fn bead(at: Point, owner: Owner) -> Html {
+  letter = label(Point { x: at.x, y: at.y + 5 }, 14, white, owner.letter())
+  """
+    <g class="bead">{dot(at, 11, owner.color)}{letter}</g>
     """
 }

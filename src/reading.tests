@@ -53,12 +53,15 @@ pub fn numbers(piece: Str, name: Str) -> List<Int> {
   attribute(piece, name).split_in(ascii_set(" ()MCHa")).filter_map(word => word.to_int())
 }
 
+// The letter on the first label.
+pub fn letter(piece: Str) -> Text { piece.cut_text("</text>").0.last_bytes(1) }
+
 fn attribute(piece: Str, name: Str) -> Text { pieces(piece, " {name}=\"")[0].cut('"').0 }
 
 fn figure(piece: Str) -> Figure {
   Figure {
     x: numbers(piece, "transform")[0],
-    letter: piece.cut_text("</text>").0.last_bytes(1),
+    letter: letter(piece),
     color: attribute(piece, "stroke"),
   }
 }

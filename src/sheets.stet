@@ -1,7 +1,8 @@
 // Lays a puzzle out on a page, as SVG.
 import markup
 import ./art { Owner, Point, ink }
-import ./braid { Swaps }
+import ./braid { Order, Swaps }
+import ./checked { Checked }
 import ./puzzle { Puzzle }
 
 const page_width = 760
@@ -37,11 +38,7 @@ fn below(point: Point, distance: Int) -> Point { Point { x: point.x, y: point.y 
 // would show where each one comes out of a cloud.
 pub fn puzzle_svg(puzzle: Puzzle, code: Str) -> Text {
   grid = Grid(puzzle)
-  var parts = List<Html>()
-  for at, level in puzzle.levels {
-    if level is :cloud { parts.push(cloud(grid, at)) }
-  }
-
+  var parts = clouds(puzzle, grid)
   for at, level in puzzle.levels {
     parts.push(match level {
       :visible(swaps) => strands(grid, at, swaps, art.sky, 3, _ => ink)
@@ -50,10 +47,10 @@ pub fn puzzle_svg(puzzle: Puzzle, code: Str) -> Text {
   }
 
   swaps = puzzle.hidden_swaps.with_noun("swap", "swaps")
-  clouds = if puzzle.cloud_count() == 1 { "The cloud hides" } else { "Together, the clouds hide" }
+  subject = if puzzle.cloud_count() == 1 { "The cloud hides" } else { "Together, the clouds hide" }
   heading = Heading {
     title: "Missing Twists in the Braid",
-    lead: "{clouds} exactly {swaps}.",
+    lead: "{subject} exactly {swaps}.",
     details: [
       "Draw what's hidden, so that every kite's line reaches the owner with the same letter.",
       "In a swap, two neighboring lines cross. A line can be in only one swap on each level.",
@@ -61,6 +58,51 @@ pub fn puzzle_svg(puzzle: Puzzle, code: Str) -> Text {
   }
 
   page(puzzle, heading, code, parts)
+}
+
+// Draws the teacher's sheet, where each line has its kite's color all the way down.
+pub fn key_svg(checked: Checked, code: Str) -> Text {
+  puzzle = checked.puzzle
+  grid = Grid(puzzle)
+  var parts = clouds(puzzle, grid), letters = List<Html>(), order = braid.first_order
+  for at, swaps in checked.key {
+    is_hidden = puzzle.levels[at] is :cloud
+    if is_hidden { parts.push(highlights(grid, at, swaps)) }
+    background = if is_hidden { art.highlighter } else { art.sky }
+    parts.push(strands(grid, at, swaps, background, 4, place => Owner.all[order[place]].color))
+    order = braid.swapped(order, swaps)
+    letters.push(row_of_letters(grid, at + 1, order))
+  }
+
+  swaps = puzzle.hidden_swaps.with_noun("hidden swap", "hidden swaps")
+  heading = Heading {
+    title: "Missing Twists in the Braid: Key",
+    lead: "Look for {swaps}, ringed in yellow.",
+    details: [
+      "No other placement of that many swaps brings every line to its owner.",
+      "The letters below each level show how the row has been rearranged so far.",
+    ],
+  }
+
+  page(puzzle, heading, code, parts + letters)
+}
+
+fn highlights(grid: Grid, at: Int, swaps: Swaps) -> Html {
+  var drawn: Html = ""
+  for gap in 0..grid.lines - 1 {
+    if not braid.has_swap(swaps, gap) { continue }
+    (from, to) = (grid.point(gap, at), grid.point(gap + 1, at + 1))
+    drawn.add(art.highlight(Point { x: (from.x + to.x) / 2, y: (from.y + to.y) / 2 }))
+  }
+
+  drawn
+}
+
+// These also let the key be read without its colors.
+fn row_of_letters(grid: Grid, depth: Int, order: Order) -> Html {
+  Html.join(
+    List.filled_by(grid.lines, place => art.bead(grid.point(place, depth), Owner.all[order[place]]))
+  )
 }
 
 // Draws every line across one level. A line that moves right always passes over the other.
@@ -97,14 +139,16 @@ fn loose_ends(grid: Grid, at: Int) -> Html {
   drawn
 }
 
-fn cloud(grid: Grid, at: Int) -> Html {
-  (first, last) = (grid.point(0, at), grid.point(grid.lines - 1, at))
-  art.cloud(
-    Point { x: first.x - 30, y: first.y + 13 },
-    last.x - first.x + 60,
-    grid.level_height - 26,
-    shape: at,
-  )
+fn clouds(puzzle: Puzzle, grid: Grid) -> List<Html> {
+  var drawn = List<Html>()
+  for at, level in puzzle.levels {
+    if level is not :cloud { continue }
+    (first, last) = (grid.point(0, at), grid.point(grid.lines - 1, at))
+    corner = Point { x: first.x - 30, y: first.y + 13 }
+    drawn.push(art.cloud(corner, last.x - first.x + 60, grid.level_height - 26, shape: at))
+  }
+
+  drawn
 }
 
 data Heading { title: Text, lead: Text, details: List<Text> }

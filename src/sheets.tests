@@ -1,7 +1,7 @@
 import ./braid { LineCount }
 import ./maker { LevelCount, Recipe, make }
 import ./puzzle { hide }
-import ./reading { read_sheet }
+import ./reading { letter, numbers, pieces, read_sheet }
 
 const letters = "ABCDEFGH"
 
@@ -44,4 +44,50 @@ test "the puzzle sheet's lines are one color, and go straight into a cloud" {
 test "the total is worded for one cloud or several" {
   expect puzzle_svg(hide(3, [0b01, 0b10], [0]), "").contains("The cloud hides exactly 1 swap.")
   expect puzzle_svg(hide(3, [0b01, 0b10], [0, 1]), "").contains("the clouds hide exactly 2 swaps.")
+}
+
+test "on the key, each kite's color and letter can be followed down to its owner" (
+  lines: LineCount,
+  levels: LevelCount,
+  seed: Int,
+) {
+  svg = key_svg(make(Recipe { lines, levels, clouds: 2, seed }), "code")
+  sheet = read_sheet(svg)
+  beads = pieces(svg, `<g class="bead"`)
+    .map(bead => ((numbers(bead, "cx")[0], numbers(bead, "cy")[0]), letter(bead)))
+  expect Set.of(sheet.kites.map(kite => kite.color)).size == lines
+
+  for kite in sheet.kites {
+    var end = (kite.x, sheet.rules[0])
+    for _ in 0..levels {
+      [strand] = sheet.strands.filter(one => one.from == end) else panic("the line breaks at {end}")
+      expect strand.color == kite.color
+      end = strand.to
+      expect beads.has((end, kite.letter))
+    }
+
+    expect sheet.owners.any(owner => owner.x == end.0 and owner.letter == kite.letter)
+  }
+}
+
+test "the key draws the answer, and rings just the swaps that were hidden" (
+  lines: LineCount,
+  levels: LevelCount,
+  seed: Int,
+) {
+  made = make(Recipe { lines, levels, clouds: 2, seed })
+  svg = key_svg(made, "code")
+  sheet = read_sheet(svg)
+
+  var ringed = List.filled(levels, 0)
+  for ring in pieces(svg, `<circle class="highlight"`) {
+    gap = sheet.kites.count(kite => kite.x < numbers(ring, "cx")[0]) - 1
+    ringed[sheet.level_at(numbers(ring, "cy")[0])] += 1 << gap
+  }
+
+  expect svg.contains(" {made.puzzle.hidden_swaps} hidden swap")
+  for at, swaps in made.key {
+    expect sheet.swaps_on(at) == Int(swaps)
+    expect ringed[at] == if made.puzzle.levels[at] is :cloud { Int(swaps) } else { 0 }
+  }
 }
