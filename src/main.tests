@@ -1,0 +1,64 @@
+// These tests run the real main on a simulated machine.
+import server/scenarios { CommandResult, read_file, run_command }
+
+fn with_tool(scene: fn()) {
+  scenarios.run(main, autostart: false, files: [("taken", "")], scene)
+}
+
+test "saves a puzzle and its key, and says where" with scenarios {
+  with_tool(() => {
+    expect run_command("--seed 3") == CommandResult {
+      stdout: "Puzzle 5-6-2-3 hides 2 swaps behind 2 clouds.\n./braid-5-6-2-3-puzzle.svg\n./braid-5-6-2-3-key.svg\n",
+    }
+
+    made = maker.make(Recipe { lines: 5, levels: 6, clouds: 2, seed: 3 })
+    expect read_file("braid-5-6-2-3-puzzle.svg") == sheets.puzzle_svg(made.puzzle, "5-6-2-3")
+    expect read_file("braid-5-6-2-3-key.svg") == sheets.key_svg(made, "5-6-2-3")
+  })
+}
+
+test "a puzzle with a random seed can be made again from its code" with scenarios {
+  with_tool(() => {
+    first = run_command("--lines 4 --levels 5 --clouds 1")
+    code = first.stdout.words().list()[1]
+    expect code.starts_with("4-5-1-")
+
+    seed = code.trim_prefix("4-5-1-")
+    expect run_command("--lines 4 --levels 5 --clouds 1 --seed {seed} -o new/folder").exit_code == 0
+    for sheet in ["puzzle", "key"] {
+      name = "braid-{code}-{sheet}.svg"
+      expect read_file(name) is not none and read_file(name) == read_file("new/folder/{name}")
+    }
+  })
+}
+
+test "says when levels had to stay visible" with scenarios {
+  with_tool(() => {
+    result = run_command("--lines 3 --levels 3 --clouds 3 --seed 1")
+    expect result.exit_code == 0 and result.stdout.contains("behind 2 clouds.")
+    expect result.stderr
+      == "braid: only 2 of the 3 clouds fit, since hiding any other level would allow a second answer\n"
+  })
+}
+
+test "refuses sizes that it can't draw" with scenarios {
+  (arguments, message) = each(
+    ("--lines 2", "--lines must be 3 to 8"),
+    ("--lines 9", "--lines must be 3 to 8"),
+    ("--levels 1", "--levels must be 2 to 16"),
+    ("--levels 17", "--levels must be 2 to 16"),
+    ("--clouds 0", "--clouds must be 1 to 16"),
+    ("--clouds 7", "--clouds is more than --levels"),
+  )
+  with_tool(() => {
+    expect run_command(arguments)
+      == CommandResult { exit_code: 2, stderr: "braid: {message} (see --help)\n" }
+  })
+}
+
+test "reports a folder that it can't save in" with scenarios {
+  with_tool(() => {
+    expect run_command("-o taken")
+      == CommandResult { exit_code: 1, stderr: "braid: \"taken\": it isn't a folder\n" }
+  })
+}
