@@ -30,7 +30,7 @@ pub fn label(at: Point, size: Int, color: Str, words: Str) -> Html {
 
 // The kite flies above the point where its line is tied, with a bit of that line hanging down.
 pub fn kite(at: Point, tether: Int, owner: Owner) -> Html {
-  tilt = if Int(owner) % 2 == 0 { -7 } else { 6 }
+  tilt = -4 - Int(owner) % 3 * 3  // They all lean with the wind, or neighbors would touch.
   """
     <g class="kite" transform="translate({at.x} {at.y})">
     <path d="M0 0v{tether}" stroke="{owner.color}" stroke-width="4"/>

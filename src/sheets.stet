@@ -167,8 +167,8 @@ fn page(puzzle: Puzzle, heading: Heading, code: Str, braid_parts: [Html]) -> Tex
     <rect y="{sky_top}" width="{page_width}" height="{ground - sky_top}" rx="18" fill="{art.sky}"/>
     <path d="M0 {ground - 20}q190 -26 380 -8t380 -8v62q0 18 -18 18h-724q-18 0 -18 -18z" fill="#c4e6ad"/>
     {level_marks(grid)}
-    {braid_parts}
     {kites_and_owners(puzzle, grid)}
+    {braid_parts}
     <text x="{center}" y="{height - 8}" font-size="13" fill="{ink}">Puzzle {code}</text>
     </svg>
     """
