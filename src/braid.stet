@@ -29,12 +29,17 @@ claim every swaps: Swaps {
 
 pub fn swap_count(swaps: Swaps) -> Int {
   claim 0 <= result <= max_lines / 2
+  claim result == [0, 1, 2, 3, 4, 5, 6].count(gap => has_swap(swaps, gap))
 
   Int(swaps.count_ones())
 }
 
 // Whether these swaps move only the first `lines` lines.
-pub fn fits(swaps: Swaps, lines: LineCount) -> Bool { (swaps >> (lines - 1)) == 0 }
+pub fn fits(swaps: Swaps, lines: LineCount) -> Bool {
+  claim result == every gap in lines - 1..max_lines { not has_swap(swaps, gap) }
+
+  (swaps >> (lines - 1)) == 0
+}
 
 // Lists all that can happen on one level, including nothing.
 pub fn all_swaps(lines: LineCount) -> List<Swaps> {
@@ -65,6 +70,17 @@ pub fn next_place(place: Int, swaps: Swaps) -> Int {
 // Returns the order on the other side of a level.
 pub fn swapped(order: Order, swaps: Swaps) -> Order {
   claim every place in 0..max_lines { result[place] == order[next_place(place, swaps)] }
+
+  // The two lines beside a swap trade places, and no other line moves.
+  claim every gap in 0..max_lines - 1 {
+    if has_swap(swaps, gap) {
+      result[gap] == order[gap + 1] and result[gap + 1] == order[gap]
+    }
+  }
+
+  claim every place in 0..max_lines {
+    has_swap(swaps, place - 1) or has_swap(swaps, place) or result[place] == order[place]
+  }
 
   var next = order
   for place in 0..max_lines { next[place] = order[next_place(place, swaps)] }
