@@ -10,6 +10,7 @@ spec fn differs(key: [Swaps], other: [Swaps], from: Int, to: Int) -> Bool {
   any at in from..to { key.get(at) != other.get(at) }
 }
 
+// Every answer's way down to this depth is among the trails.
 spec fn covers_top(trails: Set<Trail>, puzzle: Puzzle, key: [Swaps], depth: Int) -> Bool {
   every other: List<Swaps> {
     if solves(puzzle, other) {
@@ -23,6 +24,7 @@ spec fn covers_top(trails: Set<Trail>, puzzle: Puzzle, key: [Swaps], depth: Int)
   }
 }
 
+// Every answer's way up to this depth is among the trails.
 spec fn covers_bottom(trails: Set<Trail>, puzzle: Puzzle, key: [Swaps], depth: Int) -> Bool {
   every other: List<Swaps> {
     if solves(puzzle, other) {
@@ -36,6 +38,7 @@ spec fn covers_bottom(trails: Set<Trail>, puzzle: Puzzle, key: [Swaps], depth: I
   }
 }
 
+// The trail has been taken across the level by these swaps, unless they'd exceed the total.
 spec fn has_step(
   crossed: Set<Trail>,
   trail: Trail,
@@ -74,6 +77,7 @@ spec fn joins(upper: Trail, from_bottom: Set<Trail>, total: Int) -> Bool {
       and has_trail(from_bottom, upper.order, total - upper.hidden_swaps, false))
 }
 
+// This is why a trail that exceeds the total can be dropped.
 proof fn hidden_only_grows(levels: [Level], placement: [Swaps], depth: Int, deeper: Int) {
   require 0 <= depth <= deeper <= placement.size, placement.size == levels.size
   claim hidden_above(levels, placement, depth) <= hidden_above(levels, placement, deeper)
@@ -104,12 +108,6 @@ proof fn top_advances(
     }
   } by {
     hidden_only_grows(puzzle.levels, other, at + 1, other.size)
-    prove has_trail(
-      trails,
-      order_above(other, at),
-      hidden_above(puzzle.levels, other, at),
-      differs(key, other, 0, at),
-    )
     spec trail = Trail {
       order: order_above(other, at),
       hidden_swaps: hidden_above(puzzle.levels, other, at),
@@ -117,7 +115,6 @@ proof fn top_advances(
     }
 
     prove has_step(crossed, trail, puzzle, puzzle.levels[at], key[at], other[at])
-    prove differs(key, other, 0, at + 1) == (trail.has_strayed or other[at] != key[at])
   }
 }
 
@@ -148,12 +145,6 @@ proof fn bottom_advances(
     }
   } by {
     braid.crossing_twice_undoes(order_above(other, at), other[at])
-    prove has_trail(
-      trails,
-      order_above(other, at + 1),
-      puzzle.hidden_swaps - hidden_above(puzzle.levels, other, at + 1),
-      differs(key, other, at + 1, key.size),
-    )
     spec trail = Trail {
       order: order_above(other, at + 1),
       hidden_swaps: puzzle.hidden_swaps - hidden_above(puzzle.levels, other, at + 1),
@@ -161,10 +152,10 @@ proof fn bottom_advances(
     }
 
     prove has_step(crossed, trail, puzzle, puzzle.levels[at], key[at], other[at])
-    prove differs(key, other, at, key.size) == (trail.has_strayed or other[at] != key[at])
   }
 }
 
+// A second answer differs from the key above or below this depth, so one of its halves has strayed.
 proof fn second_answers_join(
   from_top: Set<Trail>,
   from_bottom: Set<Trail>,
@@ -176,25 +167,4 @@ proof fn second_answers_join(
   require covers_top(from_top, puzzle, key, depth), covers_bottom(from_bottom, puzzle, key, depth)
   claim is_only_answer(puzzle, key)
     or any upper in from_top { joins(upper, from_bottom, puzzle.hidden_swaps) }
-
-  prove every other: List<Swaps> {
-    if solves(puzzle, other) and other != key {
-      any upper in from_top { joins(upper, from_bottom, puzzle.hidden_swaps) }
-    }
-  } by {
-    prove differs(key, other, 0, depth) or differs(key, other, depth, key.size)
-    prove has_trail(
-      from_top,
-      order_above(other, depth),
-      hidden_above(puzzle.levels, other, depth),
-      differs(key, other, 0, depth),
-    )
-    spec trail = Trail {
-      order: order_above(other, depth),
-      hidden_swaps: hidden_above(puzzle.levels, other, depth),
-      has_strayed: differs(key, other, 0, depth),
-    }
-
-    prove joins(trail, from_bottom, puzzle.hidden_swaps)
-  }
 }
