@@ -5,6 +5,8 @@
   braid that's tried can take that many, the puzzle has fewer, and the command says so.
 - The spec doesn't say whether a cloud may be empty. Here every cloud hides at least one swap, but
   the solver isn't told that, so the answer has to be the only one even among those with empty clouds.
+- The spec gives no sizes. Here there are 3 to 8 lines and 2 to 16 levels, so that a puzzle fits one
+  page, with colors that can be told apart and clouds that are large enough to draw in.
 
 ## Rules that must always hold
 1. The key is right: its swaps add up to the stated number, and bring every line to its owner.
@@ -13,3 +15,12 @@
 4. A level stays visible if hiding it would allow a second answer.
 5. The puzzle sheet gives away nothing that's behind a cloud, not even in its SVG source.
 6. The pictures show the very puzzle that was checked.
+
+## Other rules
+- Every level has a swap, every line is in one, and at most one line ends below its own kite.
+- Up to 300 braids are tried for the clouds that were asked for, and the best one is kept.
+- Levels that aren't beside a cloud are tried first, so clouds touch only when those run out.
+- The line that moves right always passes over the other. Over and under don't matter to an answer.
+- A missing output folder is made. The same options and seed replace the same two files.
+- The key is saved first, so a failure never leaves a new puzzle without its key.
+- The exit code is 0 even with fewer clouds, 1 if a sheet can't be saved, and 2 for a wrong option.
