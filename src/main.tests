@@ -1,5 +1,6 @@
 // These tests run the real main on a simulated machine.
 import server/scenarios { CommandResult, read_file, run_command }
+import ./reading { Sheet, read_sheet }
 
 fn with_tool(scene: fn()) {
   scenarios.run(main, autostart: false, files: [("taken", "")], scene)
@@ -29,6 +30,33 @@ test "a puzzle with a random seed can be made again from its code" with scenario
       name = "braid-{code}-{sheet}.svg"
       expect read_file(name) is not none and read_file(name) == read_file("new/folder/{name}")
     }
+  })
+}
+
+// Each line has a code, and the braid that the first version drew for it. Teachers may hold such
+// codes on paper, so if one of these changes, mend the program and not the file.
+const printed_codes: Str = embed "printed_codes.txt"
+
+// For each level, the gaps that have a swap, in parentheses if they're behind a cloud.
+fn describe_braid(key: Sheet) -> Text {
+  List
+    .filled_by(key.rules.size - 1, at => {
+      swaps = key.swaps_on(at) else panic("the key leaves out level {at}")
+      gaps =
+        List.filled_by(key.kites.size, gap => if (swaps >> gap) % 2 == 1 { "{gap}" } else { "" })
+      if key.clouds.any(y => key.level_at(y) == at) { "({gaps.join("")})" } else { gaps.join("") }
+    })
+    .join(" ")
+}
+
+test "a code that was printed earlier still makes the same puzzle" with scenarios {
+  (code, expected) = each(printed_codes.lines()).cut(' ')
+  [lines, levels, clouds, seed] = code.split('-').list() else panic("a code has four parts")
+  with_tool(() => {
+    options = "--lines {lines} --levels {levels} --clouds {clouds} --seed {seed}"
+    expect run_command(options).exit_code == 0
+    key = read_file("braid-{code}-key.svg") else panic("the key wasn't saved")
+    expect describe_braid(read_sheet(key)) == expected
   })
 }
 

@@ -50,3 +50,18 @@ test "a seed repeats its puzzle, and other seeds make others" {
   expect made.all(one => one.puzzle.cloud_count() == 3)
   expect Set.of(made.map(one => one.key)).size == 50
 }
+
+test "300 braids are tried, and no more" {
+  // The first braid that takes five clouds is the 300th of one seed, and the 301st of the other.
+  recipe = Recipe { lines: 5, levels: 5, clouds: 5, seed: 1341 }
+  expect make(recipe).puzzle.cloud_count() == 5
+  expect make(Recipe { ..recipe, seed: 388 }).puzzle.cloud_count() == 4
+}
+
+test "if no braid takes all the clouds, the first that takes the most is kept" {
+  recipe = Recipe { lines: 4, levels: 7, clouds: 7, seed: each(0..3) }
+  var rng = random.new(recipe.seed)
+  tried = List.filled_by(300, _ => attempt(recipe, edit rng).puzzle)
+  most = tried.map(puzzle => puzzle.cloud_count()).max()
+  expect make(recipe).puzzle == tried.first_where(puzzle => puzzle.cloud_count() == most)
+}
