@@ -2,6 +2,7 @@
 import random { Rng }
 import ./braid { LineCount, Swaps }
 import ./checked { Checked }
+import ./puzzle { order_above }
 
 // With more levels than this, a cloud would be printed too small to draw in.
 const max_levels = 16
@@ -15,8 +16,30 @@ pub type CloudCount = Int where 1 <= it <= max_levels
 // The same recipe always makes the same puzzle.
 pub data Recipe { lines: LineCount, levels: LevelCount, clouds: CloudCount, seed: Int }
 
+// Whether a puzzle is of the recipe's size, is well tangled, and has no cloud too many.
+pub spec fn follows(made: Checked, recipe: Recipe) -> Bool {
+  made.puzzle.lines == recipe.lines
+    and made.puzzle.levels.size == recipe.levels
+    and made.puzzle.cloud_count() <= recipe.clouds
+    and (every swaps in made.key { braid.swap_count(swaps) >= 1 })
+    and tangles(recipe.lines, made.key)
+}
+
+// Whether every line is in a swap, and at most one ends up below its own kite. A line stays in its
+// place until its first swap, so it's enough that each place is beside one.
+pub spec fn tangles(lines: LineCount, key: [Swaps]) -> Bool {
+  final_order = order_above(key, key.size)
+  every line in 0..lines {
+    (any swaps in key {
+      braid.has_swap(swaps, line - 1) or braid.has_swap(swaps, line)
+    }) and every other in 0..line { final_order[line] != line or final_order[other] != other }
+  }
+}
+
 // Returns the first puzzle that has all the recipe's clouds, or else the one that came closest.
 pub fn make(recipe: Recipe) -> Checked {
+  claim follows(result, recipe)
+
   var rng = random.new(recipe.seed)
   var best = attempt(recipe, edit rng)
   for _ in 1..max_attempts {
@@ -31,10 +54,14 @@ pub fn make(recipe: Recipe) -> Checked {
 // Tries each level of a new braid once, until there are enough clouds. More clouds never take an
 // answer away, so a level that had to stay visible needn't be tried again.
 fn attempt(recipe: Recipe, edit rng: Rng) -> Checked {
+  claim follows(result, recipe)
+
   var checked = Checked.new(recipe.lines, tangled_braid(recipe, edit rng))
   var untried = List.filled_by(recipe.levels, at => at)
   rng.shuffle(edit untried)
   while not untried.is_empty() and checked.puzzle.cloud_count() < recipe.clouds {
+    invariant follows(checked, recipe)
+
     // Clouds that are spread out leave the solver some crossings to follow between them.
     next = untried.find_where(at => not is_beside_cloud(checked, at)) else 0
     checked.try_to_hide(untried.remove(next))
@@ -49,6 +76,11 @@ fn is_beside_cloud(checked: Checked, at: Int) -> Bool {
 
 // Every size has such braids, and enough of them that a few draws find one.
 fn tangled_braid(recipe: Recipe, edit rng: Rng) -> List<Swaps> {
+  claim result.size == recipe.levels and tangles(recipe.lines, result)
+  claim every swaps in result {
+    braid.fits(swaps, recipe.lines) and braid.swap_count(swaps) >= 1
+  }
+
   choices = braid.all_swaps(recipe.lines).filter(swaps => swaps != 0)
   loop {
     var levels = List<Swaps>()
@@ -63,6 +95,8 @@ fn tangled_braid(recipe: Recipe, edit rng: Rng) -> List<Swaps> {
 // A swap that undoes the one above it is dull, so it's drawn again. It isn't ruled out, or three
 // lines would have only two braids of each length.
 fn next_level(choices: [Swaps], above: Swaps, edit rng: Rng) -> Swaps {
+  claim choices.has(result)
+
   for _ in 0..3 {
     swaps = choices[rng.below(choices.size)]
     if (swaps & above) == 0 { return swaps }
@@ -71,11 +105,17 @@ fn next_level(choices: [Swaps], above: Swaps, edit rng: Rng) -> Swaps {
   choices[rng.below(choices.size)]
 }
 
-// Whether every line is in a swap, and at most one ends up below its own kite. Three lines always
-// leave one there after an odd number of swaps.
+// One line may end up below its own kite, since three lines always leave one there after an odd
+// number of swaps.
 fn is_tangled(lines: LineCount, levels: [Swaps]) -> Bool {
+  claim if result { tangles(lines, levels) }
+
   var order = braid.first_order
-  for swaps in levels { order = braid.swapped(order, swaps) }
+  for at, swaps in levels {
+    invariant order == order_above(levels, at)
+
+    order = braid.swapped(order, swaps)
+  }
 
   places = List.filled_by(lines, place => place)
   places.all(place => levels.any(swaps => braid.next_place(place, swaps) != place))
