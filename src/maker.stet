@@ -1,7 +1,7 @@
 // Invents braids, and hides as many of their levels as the teacher wants.
 import random { Rng }
 import ./braid { LineCount, Swaps }
-import ./checked { Checked }
+import ./checked { Checked, keeps_clouds, must_stay_visible }
 import ./puzzle { order_above }
 
 // With more levels than this, a cloud would be printed too small to draw in.
@@ -36,9 +36,22 @@ pub spec fn tangles(lines: LineCount, key: [Swaps]) -> Bool {
   }
 }
 
+// Whether this level is visible, though it could be hidden without allowing a second answer.
+pub spec fn could_hide(made: Checked, at: Int) -> Bool {
+  made.puzzle.levels.get(at) is some(:visible(_))
+    and not must_stay_visible(made.puzzle, made.key, at)
+}
+
+// Whether a puzzle has all the recipe's clouds, or else no room for another.
+pub spec fn has_all_clouds_that_fit(made: Checked, recipe: Recipe) -> Bool {
+  made.puzzle.cloud_count() == recipe.clouds
+    or every at in 0..recipe.levels { not could_hide(made, at) }
+}
+
 // Returns the first puzzle that has all the recipe's clouds, or else the one that came closest.
 pub fn make(recipe: Recipe) -> Checked {
   claim follows(result, recipe)
+  claim has_all_clouds_that_fit(result, recipe)
 
   var rng = random.new(recipe.seed)
   var best = attempt(recipe, edit rng)
@@ -55,16 +68,25 @@ pub fn make(recipe: Recipe) -> Checked {
 // answer away, so a level that had to stay visible needn't be tried again.
 fn attempt(recipe: Recipe, edit rng: Rng) -> Checked {
   claim follows(result, recipe)
+  claim has_all_clouds_that_fit(result, recipe)
 
   var checked = Checked.new(recipe.lines, tangled_braid(recipe, edit rng))
   var untried = List.filled_by(recipe.levels, at => at)
+  prove every at in 0..recipe.levels { untried[at] == at }
+  prove every at in 0..recipe.levels { untried.has(at) }
   rng.shuffle(edit untried)
   while not untried.is_empty() and checked.puzzle.cloud_count() < recipe.clouds {
     invariant follows(checked, recipe)
+    invariant every at in 0..recipe.levels { untried.has(at) or not could_hide(checked, at) }
 
     // Clouds that are spread out leave the solver some crossings to follow between them.
     next = untried.find_where(at => not is_beside_cloud(checked, at)) else 0
+    spec before = checked
+    spec tried = untried[next]
     checked.try_to_hide(untried.remove(next))
+    prove keeps_clouds(before.puzzle, checked.puzzle)
+    prove not could_hide(checked, tried)
+    prove every at in 0..recipe.levels { could_hide(before, at) or not could_hide(checked, at) }
   }
 
   checked
