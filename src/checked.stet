@@ -1,7 +1,7 @@
 // A puzzle with its only answer. The sheets are made from one of these, and only this module can
 // make or change one.
-import ./braid { LineCount, Swaps }
-import ./puzzle { Puzzle, hidden_above, hide, solves }
+import ./braid { LineCount, Order, Swaps }
+import ./puzzle { Puzzle, hidden_above, hide, order_above, solves }
 import ./search { is_only_answer }
 
 part checked_proof
@@ -66,4 +66,22 @@ pub fn Checked.try_to_hide(edit self, at: Int) {
   prove cloudier.levels == @puzzle.levels.with_item_at(at, :cloud)
   proof one_more_cloud_decides(@puzzle, cloudier, @key, at)
   if not search.has_second_answer(cloudier, @key) { @puzzle = cloudier }
+}
+
+// The orders above and below a lone cloud are both known, and they show what it hides.
+pub proof fn first_cloud_always_fits(checked: Checked, at: Int) {
+  require 0 <= at < checked.key.size
+  claim if checked.puzzle.cloud_count() == 0 {
+    not must_stay_visible(checked.puzzle, checked.key, at)
+  }
+
+  spec next = hide(checked.puzzle.lines, checked.key, [at])
+  prove every other: List<Swaps> {
+    if solves(next, other) { other == checked.key }
+  } by {
+    one_difference_lasts(checked.key, other, at, other.size)
+  }
+
+  prove is_only_answer(next, checked.key)
+  prove if checked.puzzle.cloud_count() == 0 { keeps_clouds(checked.puzzle, next) }
 }

@@ -1,4 +1,4 @@
-// Why a level that was refused a cloud needn't be tried again: more clouds take no answer away.
+// Which levels can be hidden: more clouds take no answer away, and a single cloud adds none.
 part of checked
 
 // On a level that was visible, any answer has as many swaps as the key.
@@ -42,5 +42,46 @@ proof fn one_more_cloud_decides(puzzle: Puzzle, next: Puzzle, key: [Swaps], at: 
     }
   } by {
     more_clouds_keep_answers(next, cloudier, key)
+  }
+}
+
+spec fn has_no_line_twice(order: Order) -> Bool {
+  every place in 0..braid.max_lines {
+    every other in 0..braid.max_lines { place == other or order[place] != order[other] }
+  }
+}
+
+proof fn no_line_is_doubled(placement: [Swaps], depth: Int) {
+  claim has_no_line_twice(order_above(placement, depth))
+
+  if depth > 0 { no_line_is_doubled(placement, depth - 1) }
+}
+
+// The orders on the two sides of a level show what its swaps are.
+proof fn orders_show_swaps(order: Order, one: Swaps, other: Swaps) {
+  require has_no_line_twice(order)
+  claim if braid.swapped(order, one) == braid.swapped(order, other) { one == other }
+
+  if braid.swapped(order, one) == braid.swapped(order, other) {
+    prove every gap in 0..7 { braid.has_swap(one, gap) == braid.has_swap(other, gap) } by {
+      prove braid.swapped(order, one)[gap] == braid.swapped(order, other)[gap]
+      prove braid.next_place(gap, one) == braid.next_place(gap, other)
+    }
+  }
+}
+
+// Two placements that differ on just one level keep the same order down to it, and never after it.
+proof fn one_difference_lasts(key: [Swaps], other: [Swaps], at: Int, depth: Int) {
+  require key.size == other.size, 0 <= at < key.size, 0 <= depth <= key.size
+  require every level in 0..key.size { level == at or key[level] == other[level] }
+  claim (order_above(key, depth) == order_above(other, depth))
+    == (depth <= at or key[at] == other[at])
+
+  if depth > 0 {
+    one_difference_lasts(key, other, at, depth - 1)
+    no_line_is_doubled(key, at)
+    orders_show_swaps(order_above(key, at), key[at], other[at])
+    braid.crossing_twice_undoes(order_above(key, depth - 1), key[depth - 1])
+    braid.crossing_twice_undoes(order_above(other, depth - 1), other[depth - 1])
   }
 }

@@ -1,7 +1,7 @@
 // Invents braids, and hides as many of their levels as the teacher wants.
 import random { Rng }
 import ./braid { LineCount, Swaps }
-import ./checked { Checked, keeps_clouds, must_stay_visible }
+import ./checked { Checked, first_cloud_always_fits, keeps_clouds, must_stay_visible }
 import ./puzzle { order_above }
 
 // With more levels than this, a cloud would be printed too small to draw in.
@@ -52,6 +52,7 @@ pub spec fn has_all_clouds_that_fit(made: Checked, recipe: Recipe) -> Bool {
 pub fn make(recipe: Recipe) -> Checked {
   claim follows(result, recipe)
   claim has_all_clouds_that_fit(result, recipe)
+  claim result.puzzle.cloud_count() >= 1
 
   var rng = random.new(recipe.seed)
   var best = attempt(recipe, edit rng)
@@ -69,6 +70,7 @@ pub fn make(recipe: Recipe) -> Checked {
 fn attempt(recipe: Recipe, edit rng: Rng) -> Checked {
   claim follows(result, recipe)
   claim has_all_clouds_that_fit(result, recipe)
+  claim result.puzzle.cloud_count() >= 1
 
   var checked = Checked.new(recipe.lines, tangled_braid(recipe, edit rng))
   var untried = List.filled_by(recipe.levels, at => at)
@@ -89,6 +91,8 @@ fn attempt(recipe: Recipe, edit rng: Rng) -> Checked {
     prove every at in 0..recipe.levels { could_hide(before, at) or not could_hide(checked, at) }
   }
 
+  proof first_cloud_always_fits(checked, 0)
+  prove checked.puzzle.cloud_count() >= 1 or could_hide(checked, 0)
   checked
 }
 
