@@ -48,11 +48,27 @@ pub spec fn has_all_clouds_that_fit(made: Checked, recipe: Recipe) -> Bool {
     or every at in 0..recipe.levels { not could_hide(made, at) }
 }
 
+// Whether clouds touch only if each other level that could be hidden is beside a cloud too.
+pub spec fn spreads_clouds(made: Checked) -> Bool {
+  not has_touching_clouds(made) or every at in 0..made.key.size {
+    if could_hide(made, at) { is_cloud(made, at - 1) or is_cloud(made, at + 1) }
+  }
+}
+
+spec fn has_touching_clouds(made: Checked) -> Bool {
+  any at in 0..made.key.size { is_cloud(made, at) and is_cloud(made, at + 1) }
+}
+
+spec fn is_cloud(made: Checked, at: Int) -> Bool {
+  0 <= at < made.puzzle.levels.size and made.puzzle.levels[at] is :cloud
+}
+
 // Returns the first puzzle that has all the recipe's clouds, or else the one that came closest.
 pub fn make(recipe: Recipe) -> Checked {
   claim follows(result, recipe)
   claim has_all_clouds_that_fit(result, recipe)
   claim result.puzzle.cloud_count() >= 1
+  claim spreads_clouds(result)
 
   var rng = random.new(recipe.seed)
   var best = attempt(recipe, edit rng)
@@ -71,6 +87,7 @@ fn attempt(recipe: Recipe, edit rng: Rng) -> Checked {
   claim follows(result, recipe)
   claim has_all_clouds_that_fit(result, recipe)
   claim result.puzzle.cloud_count() >= 1
+  claim spreads_clouds(result)
 
   var checked = Checked.new(recipe.lines, tangled_braid(recipe, edit rng))
   var untried = List.filled_by(recipe.levels, at => at)
@@ -80,6 +97,9 @@ fn attempt(recipe: Recipe, edit rng: Rng) -> Checked {
   while not untried.is_empty() and checked.puzzle.cloud_count() < recipe.clouds {
     invariant follows(checked, recipe)
     invariant every at in 0..recipe.levels { untried.has(at) or not could_hide(checked, at) }
+    invariant if has_touching_clouds(checked) {
+      every at in untried { is_cloud(checked, at - 1) or is_cloud(checked, at + 1) }
+    }
 
     // Clouds that are spread out leave the solver some crossings to follow between them.
     next = untried.find_where(at => not is_beside_cloud(checked, at)) else 0

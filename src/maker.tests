@@ -27,6 +27,25 @@ test "when clouds are left over, hiding any other level would allow a second ans
   }
 }
 
+test "a second cloud touches the first only if no level further off could be hidden" {
+  var touching = 0
+  for seed in 0..200 {
+    made = make(Recipe { lines: 4, levels: 5, clouds: 2, seed })
+    levels = List.filled_by(5, at => at)
+    clouds = levels.filter(at => made.puzzle.levels[at] is :cloud)
+    if clouds[1] - clouds[0] > 1 { continue }
+    touching += 1
+
+    // Either of the two may have come first.
+    expect clouds.any(first => {
+      further_off = levels.filter(at => (at - first).abs() > 1)
+      further_off.all(at => model.count_answers(hide(4, made.key, [first, at])) > 1)
+    })
+  }
+
+  expect touching > 0
+}
+
 test "every size has a tangled braid with two clouds, and a swap on each level" {
   lines = each(3..=8)
   made = make(Recipe { lines, levels: each(2..=16), clouds: 2, seed: 1 })
