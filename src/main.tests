@@ -1,5 +1,5 @@
 // These tests run the real main on a simulated machine.
-import server/scenarios { CommandResult, read_file, run_command }
+import server/scenarios { CommandResult, read_file, run_command, write_file }
 import ./reading { Sheet, read_sheet }
 
 fn with_tool(scene: fn()) {
@@ -89,4 +89,52 @@ test "reports a folder that it can't save in" with scenarios {
     expect run_command("-o taken")
       == CommandResult { exit_code: 1, stderr: "braid: \"taken\": it isn't a folder\n" }
   })
+}
+
+test "if the key can't be saved, neither is the puzzle" with scenarios {
+  with_tool(() => {
+    write_file("braid-5-6-2-3-key.svg/in-the-way", "")
+    expect run_command("--seed 3") == CommandResult {
+      exit_code: 1,
+      stderr: "braid: \"./braid-5-6-2-3-key.svg\": it's a folder\n",
+    }
+
+    expect read_file("braid-5-6-2-3-puzzle.svg") is none
+  })
+}
+
+test "reports a puzzle that can't be saved after its key was" with scenarios {
+  with_tool(() => {
+    write_file("braid-5-6-2-3-puzzle.svg/in-the-way", "")
+    expect run_command("--seed 3") == CommandResult {
+      exit_code: 1,
+      stderr: "braid: \"./braid-5-6-2-3-puzzle.svg\": it's a folder\n",
+    }
+
+    expect read_file("braid-5-6-2-3-key.svg") is not none
+  })
+}
+
+test "no kill, power cut or failing disk leaves a puzzle without its key, or half a sheet"
+    with scenarios {
+  made = maker.make(Recipe { lines: 3, levels: 2, clouds: 1, seed: 0 })
+  with_tool(() => {
+    result = simulate(() => run_command("--lines 3 --levels 2 --clouds 1 --seed 0 -o sheets"))
+
+    // The second look sees only what has reached the disk.
+    for is_after_power_cut in [false, true] {
+      if is_after_power_cut { scenarios.power_loss() }
+      key = read_file("sheets/braid-3-2-1-0-key.svg")
+      puzzle = read_file("sheets/braid-3-2-1-0-puzzle.svg")
+      expect key is none or key == sheets.key_svg(made, "3-2-1-0")
+      expect puzzle is none or puzzle == sheets.puzzle_svg(made.puzzle, "3-2-1-0")
+      expect puzzle is none or key is not none
+      expect result.exit_code != 0 or puzzle is not none
+    }
+  })
+}
+
+test "two runs can save in the same new folder at once" with scenarios {
+  other_seed = each(3, 4)
+  with_tool(() => scenarios.check_concurrent("--seed 3 -o sheets", "--seed {other_seed} -o sheets"))
 }
