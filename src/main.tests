@@ -44,7 +44,7 @@ fn describe_braid(key: Sheet) -> Text {
       swaps = key.swaps_on(at) else panic("the key leaves out level {at}")
       gaps =
         List.filled_by(key.kites.size, gap => if (swaps >> gap) % 2 == 1 { "{gap}" } else { "" })
-      if key.clouds.any(y => key.level_at(y) == at) { "({gaps.join("")})" } else { gaps.join("") }
+      if key.cloud_on(at) is not none { "({gaps.join("")})" } else { gaps.join("") }
     })
     .join(" ")
 }

@@ -6,12 +6,15 @@ pub data Strand { from: (Int, Int), to: (Int, Int), color: Text }
 // A kite or an owner.
 pub data Figure { x: Int, letter: Text, color: Text }
 
+// The box that a cloud's puffs bulge out of.
+pub data Cloud { left: Int, top: Int, right: Int, bottom: Int }
+
 pub data Sheet {
   kites: List<Figure>,
   owners: List<Figure>,
   strands: List<Strand>,
-  rules: List<Int>,   // the heights of the dotted lines above and below the levels
-  clouds: List<Int>,  // the height of each one's top edge
+  rules: List<Int>,  // the heights of the dotted lines above and below the levels
+  clouds: List<Cloud>,
 }
 
 pub fn read_sheet(svg: Str) -> Sheet {
@@ -20,12 +23,17 @@ pub fn read_sheet(svg: Str) -> Sheet {
     owners: pieces(svg, `<g class="owner"`).map(piece => figure(piece)),
     strands: pieces(svg, `<path class="strand"`).map(piece => strand(piece)),
     rules: pieces(svg, `<path class="rule"`).map(piece => numbers(piece, "d")[1]),
-    clouds: pieces(svg, `<path class="cloud"`).map(piece => numbers(piece, "d")[1]),
+    clouds: pieces(svg, `<path class="cloud"`).map(piece => cloud(piece)),
   }
 }
 
 // The level at this height, counting from 0.
 pub fn Sheet.level_at(self, y: Int) -> Int { @rules.count(rule => rule <= y) - 1 }
+
+// The cloud that lies between the top and the bottom of a level.
+pub fn Sheet.cloud_on(self, at: Int) -> Cloud? {
+  @clouds.first_where(one => @rules[at] < one.top and one.bottom < @rules[at + 1])
+}
 
 pub fn Sheet.place_at(self, x: Int) -> Int {
   @kites.find_where(kite => kite.x == x) else panic("no kite is above {x}")
@@ -50,13 +58,13 @@ pub fn pieces(svg: Str, marker: Str) -> List<Text> {
 
 // The whole numbers in the first attribute with this name.
 pub fn numbers(piece: Str, name: Str) -> List<Int> {
-  attribute(piece, name).split_in(ascii_set(" ()MCHa")).filter_map(word => word.to_int())
+  attribute(piece, name).split_in(ascii_set(" ()MCHaZ")).filter_map(word => word.to_int())
 }
 
 // The letter on the first label.
 pub fn letter(piece: Str) -> Text { piece.cut_text("</text>").0.last_bytes(1) }
 
-fn attribute(piece: Str, name: Str) -> Text { pieces(piece, " {name}=\"")[0].cut('"').0 }
+pub fn attribute(piece: Str, name: Str) -> Text { pieces(piece, " {name}=\"")[0].cut('"').0 }
 
 fn figure(piece: Str) -> Figure {
   Figure {
@@ -64,6 +72,23 @@ fn figure(piece: Str) -> Figure {
     letter: letter(piece),
     color: attribute(piece, "stroke"),
   }
+}
+
+fn cloud(piece: Str) -> Cloud {
+  outline = numbers(piece, "d")
+  var x = outline[0], y = outline[1]
+  var box = Cloud { left: x, top: y, right: x, bottom: y }
+  for arc in outline[2..].chunks(7) {
+    (x, y) = (x + arc[5], y + arc[6])
+    box = Cloud {
+      left: min(box.left, x),
+      top: min(box.top, y),
+      right: max(box.right, x),
+      bottom: max(box.bottom, y),
+    }
+  }
+
+  box
 }
 
 fn strand(piece: Str) -> Strand {

@@ -1,7 +1,7 @@
 import ./braid { LineCount }
 import ./maker { LevelCount, Recipe, make }
 import ./puzzle { hide }
-import ./reading { letter, numbers, pieces, read_sheet }
+import ./reading { attribute, letter, numbers, pieces, read_sheet }
 
 const letters = "ABCDEFGH"
 
@@ -23,9 +23,9 @@ test "the puzzle sheet shows the puzzle that was checked" (
     expect owner.color == kite.color
   }
 
-  expect sheet.rules.size == levels + 1
+  expect sheet.rules.size == levels + 1 and sheet.clouds.size == puzzle.cloud_count()
   for at, level in puzzle.levels {
-    expect sheet.clouds.any(y => sheet.level_at(y) == at) == (level is :cloud)
+    expect (sheet.cloud_on(at) is not none) == (level is :cloud)
     match level {
       :visible(swaps) => expect sheet.swaps_on(at) == Int(swaps)
       :cloud => expect sheet.swaps_on(at) is none
@@ -89,5 +89,97 @@ test "the key draws the answer, and rings just the swaps that were hidden" (
   for at, swaps in made.key {
     expect sheet.swaps_on(at) == Int(swaps)
     expect ringed[at] == if made.puzzle.levels[at] is :cloud { Int(swaps) } else { 0 }
+  }
+}
+
+// Runs the test once for each size, with one to three clouds.
+fn each_size() -> Checked {
+  (lines, levels) = (each(3..=8), each(2..=16))
+  make(Recipe { lines, levels, clouds: min(levels, 1 + (lines + levels) % 3), seed: levels })
+}
+
+test "each line has two loose ends in every cloud, with room to draw between them" {
+  puzzle = each_size().puzzle
+  svg = puzzle_svg(puzzle, "code")
+  sheet = read_sheet(svg)
+
+  // A cloud would cover anything that was drawn before it.
+  over_clouds = pieces(svg, `<path class="cloud"`).last() else panic("there's no cloud")
+  strands = read_sheet(over_clouds).strands
+  dots = pieces(over_clouds, "<circle").map(dot => (numbers(dot, "cx")[0], numbers(dot, "cy")[0]))
+  expect dots.size == 2 * puzzle.lines * puzzle.cloud_count()
+
+  for at, level in puzzle.levels {
+    if level is not :cloud { continue }
+    cloud = sheet.cloud_on(at) else panic("level {at} has no cloud")
+    ends = strands.filter(one => sheet.level_at(one.from.1) == at).sorted_by(one => one.from)
+    expect ends.size == 2 * puzzle.lines and ends.all(one => one.color == ink)
+    for place, kite in sheet.kites {
+      (upper, lower) = (ends[2 * place], ends[2 * place + 1])
+      expect upper.from == (kite.x, sheet.rules[at]) and lower.to == (kite.x, sheet.rules[at + 1])
+      for (x, y) in [upper.to, lower.from] {
+        expect x == kite.x and dots.has((x, y))
+        expect cloud.left < x < cloud.right and cloud.top < y < cloud.bottom
+      }
+
+      expect lower.from.1 - upper.to.1 > (sheet.rules[at + 1] - sheet.rules[at]) / 2
+    }
+  }
+}
+
+test "the key's clouds, levels, kites and owners are just where the puzzle's are" {
+  made = each_size()
+  (puzzle, key) = (read_sheet(puzzle_svg(made.puzzle, "code")), read_sheet(key_svg(made, "code")))
+  expect key.clouds.size == made.puzzle.cloud_count() and key.clouds == puzzle.clouds
+  expect key.rules == puzzle.rules and key.kites == puzzle.kites and key.owners == puzzle.owners
+}
+
+test "on the key, no cloud covers a line or a ring" {
+  svg = key_svg(make(Recipe { lines: 5, levels: 7, clouds: 3, seed: 0 }), "code")
+  drawn_later = svg.cut_text(each(`class="strand"`, `class="highlight"`)).1
+  expect drawn_later is some(rest) and not rest.contains(`class="cloud"`)
+}
+
+test "on both sheets, the line that moves right passes over the other" {
+  made = each_size()
+  swaps = made.key.sum(level => braid.swap_count(level))
+  expect count_right_over_left(key_svg(made, "code")) == swaps
+  expect count_right_over_left(puzzle_svg(made.puzzle, "code")) == swaps - made.puzzle.hidden_swaps
+}
+
+// Counts the crossings where the line that moves left is drawn first, then cut by a wider stroke in
+// the color behind it, and then the other line is drawn along that cut.
+fn count_right_over_left(svg: Str) -> Int {
+  sheet = read_sheet(svg)
+  paths = pieces(svg, "<path")
+  ends = paths.map(path => match numbers(path, "d") {
+    [x, y, _, _, _, _, end_x, end_y] => some(((x, y), (end_x, end_y)))
+    else => none
+  })
+
+  sheet.strands.filter(one => one.to.0 > one.from.0).count(right => {
+    under = ends.find(((right.to.0, right.from.1), (right.from.0, right.to.1))) else return false
+    cut = ends.find((right.from, right.to)) else return false
+    over = ends.find_last_where(one => one == (right.from, right.to)) else return false
+    is_ringed = sheet.cloud_on(sheet.level_at(right.from.1)) is not none
+    under < cut < over
+      and attribute(paths[cut], "stroke") == (if is_ringed { art.highlighter } else { art.sky })
+      and numbers(paths[cut], "stroke-width")[0] > numbers(paths[over], "stroke-width")[0]
+  })
+}
+
+test "the code is at the foot of both sheets" {
+  made = each_size()
+  for svg in [puzzle_svg(made.puzzle, "7-9-3-42"), key_svg(made, "7-9-3-42")] {
+    labels = pieces(svg, "<text")
+    [code] = labels.filter(one => one.contains(">Puzzle 7-9-3-42</text>"))
+      else panic("the code isn't there once")
+    expect attribute(code, "fill") == ink
+
+    // An owner's name is the lowest thing in the picture, and is placed from where their line ends.
+    owner = pieces(svg, `<g class="owner"`)[0]
+    names_y = numbers(owner, "transform")[1] + numbers(pieces(owner, "<text")[1], "y")[0]
+    (y, size) = (numbers(code, "y")[0], numbers(code, "font-size")[0])
+    expect names_y < y - size and y < numbers(svg, "viewBox")[3]
   }
 }
