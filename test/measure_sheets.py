@@ -1,0 +1,75 @@
+#!/usr/bin/env python3
+"""Has Chromium lay out the built program's sheets of every size, and checks that they fit the paper.
+
+A browser is used because the reach of curves, tilted kites and text can't be read from the source.
+"""
+import html
+import json
+import os
+import re
+import shutil
+import subprocess
+import sys
+from pathlib import Path
+
+# These are in millimeters. A printer needs a margin on every side.
+PAPERS = {"A4": (210, 297), "Letter": (215.9, 279.4)}
+MARGIN = 10
+
+# Gives each page's size, and each shape's box with half of its stroke, in mm from the page's corner.
+MEASURE = """<pre></pre><script>
+const mm = pixels => pixels * 25.4 / 96;
+document.querySelector("pre").textContent = JSON.stringify([...document.querySelectorAll("svg")].map(svg => {
+  const page = svg.getBoundingClientRect(), view = svg.viewBox.baseVal;
+  const onPage = (x, y) => [mm(x - page.left), mm(y - page.top)];
+  const corners = [[view.x, view.y], [view.x + view.width, view.y + view.height]]
+    .map(([x, y]) => new DOMPoint(x, y).matrixTransform(svg.getScreenCTM()));
+  const shapes = [...svg.querySelectorAll(":not(g, title)")].map(shape => {
+    const box = shape.getBoundingClientRect(), style = getComputedStyle(shape);
+    const edge = style.stroke == "none" ? 0 : parseFloat(style.strokeWidth) / 2 * svg.getScreenCTM().a;
+    return [shape.outerHTML, ...onPage(box.left - edge, box.top - edge), ...onPage(box.right + edge, box.bottom + edge)];
+  });
+  svg.remove();  // This brings the next one to the top, where positions are most precise.
+  return {size: onPage(page.right, page.bottom), view: corners.flatMap(at => onPage(at.x, at.y)), shapes};
+}));
+</script>"""
+
+
+def make_sheets(lines, levels):
+    # The largest seed has the longest code.
+    options = f"--lines {lines} --levels {levels} --clouds {min(levels, 3)} --seed {2**56} --out sheets"
+    return subprocess.check_output([os.environ["PROGRAM"], *options.split()], text=True).splitlines()[1:]
+
+
+def measure(browser, files):
+    page = Path("sheets.html").absolute()
+    page.write_text("<!doctype html>" + "".join(Path(file).read_text() for file in files) + MEASURE)
+    # Chromium's sandbox can't start as root, and it only opens the page above.
+    flags = "--headless --no-sandbox --disable-background-networking --user-data-dir=profile --dump-dom"
+    shown = subprocess.run([browser, *flags.split(), page.as_uri()], capture_output=True, text=True, timeout=120)
+    assert shown.returncode == 0, shown.stderr
+    return json.loads(html.unescape(re.search("<pre>(.*?)</pre>", shown.stdout, re.DOTALL)[1]))
+
+
+def is_inside(inner, outer):
+    """Compares two boxes, each as left, top, right and bottom, to a hundredth of a millimeter."""
+    return all(outer[side] <= inner[side] + 0.01 and inner[side + 2] <= outer[side + 2] + 0.01 for side in (0, 1))
+
+
+browser = shutil.which("chromium") or shutil.which("chromium-browser") or shutil.which("google-chrome")
+if not browser:
+    Path(os.environ["SKIP_FILE"]).write_text("Chromium isn't installed")
+    sys.exit()
+
+files = [file for lines in range(3, 9) for levels in range(2, 17) for file in make_sheets(lines, levels)]
+sheets = measure(browser, files)
+assert len(sheets) == len(files) == 180
+for file, sheet in zip(files, sheets):
+    width, height = sheet["size"]
+    for paper, (paper_width, paper_height) in PAPERS.items():
+        printable = [0, 0, paper_width - 2 * MARGIN, paper_height - 2 * MARGIN]
+        assert is_inside([0, 0, width, height], printable), f"{file} doesn't fit {paper}: {width} by {height}"
+    assert is_inside(sheet["view"], [0, 0, width, height]), f"{file} is cropped"
+    assert sheet["shapes"], file
+    for source, *box in sheet["shapes"]:
+        assert is_inside(box, sheet["view"]), f"{file} has this off the page, at {box}: {source}"
