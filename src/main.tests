@@ -57,6 +57,24 @@ test "a code that was printed earlier still makes the same puzzle" with scenario
     expect run_command(options).exit_code == 0
     key = read_file("braid-{code}-key.svg") else panic("the key wasn't saved")
     expect describe_braid(read_sheet(key)) == expected
+
+    // The code has the clouds that were asked for, even if fewer fit.
+    puzzle = read_file("braid-{code}-puzzle.svg") else panic("the puzzle wasn't saved")
+    expect key.contains(">Puzzle {code}<") and puzzle.contains(">Puzzle {code}<")
+  })
+}
+
+test "a run replaces its own two sheets, and no others" with scenarios {
+  sheet = each("puzzle", "key")
+  (own, other) = ("braid-5-6-2-3-{sheet}.svg", "braid-5-6-2-4-{sheet}.svg")
+  with_tool(() => {
+    write_file(own, "earlier")
+    write_file(other, "earlier")
+    expect run_command("--seed 3").exit_code == 0
+    expect read_file(own) is some(svg)
+      and svg.starts_with("<svg")
+      and svg.contains("Puzzle 5-6-2-3<")
+    expect read_file(other) == "earlier"
   })
 }
 
