@@ -63,7 +63,6 @@ pub fn Checked.try_to_hide(edit self, at: Int) {
   }
 
   cloudier = hide(@puzzle.lines, @key, clouds)
-  prove cloudier.levels == @puzzle.levels.with_item_at(at, :cloud)
   proof one_more_cloud_decides(@puzzle, cloudier, @key, at)
   if not search.has_second_answer(cloudier, @key) { @puzzle = cloudier }
 }
@@ -81,7 +80,4 @@ pub proof fn first_cloud_always_fits(checked: Checked, at: Int) {
   } by {
     one_difference_lasts(checked.key, other, at, other.size)
   }
-
-  prove is_only_answer(next, checked.key)
-  prove if checked.puzzle.cloud_count() == 0 { keeps_clouds(checked.puzzle, next) }
 }

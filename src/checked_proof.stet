@@ -33,7 +33,6 @@ proof fn one_more_cloud_decides(puzzle: Puzzle, next: Puzzle, key: [Swaps], at: 
   require next.lines == puzzle.lines, solves(next, key)
   claim must_stay_visible(puzzle, key, at) == not is_only_answer(next, key)
 
-  prove keeps_clouds(puzzle, next)
   prove every cloudier: Puzzle {
     if keeps_clouds(puzzle, cloudier)
         and cloudier.levels.get(at) is some(:cloud)
@@ -61,13 +60,6 @@ proof fn no_line_is_doubled(placement: [Swaps], depth: Int) {
 proof fn orders_show_swaps(order: Order, one: Swaps, other: Swaps) {
   require has_no_line_twice(order)
   claim if braid.swapped(order, one) == braid.swapped(order, other) { one == other }
-
-  if braid.swapped(order, one) == braid.swapped(order, other) {
-    prove every gap in 0..7 { braid.has_swap(one, gap) == braid.has_swap(other, gap) } by {
-      prove braid.swapped(order, one)[gap] == braid.swapped(order, other)[gap]
-      prove braid.next_place(gap, one) == braid.next_place(gap, other)
-    }
-  }
 }
 
 // Two placements that differ on just one level keep the same order down to it, and never after it.
@@ -82,6 +74,5 @@ proof fn one_difference_lasts(key: [Swaps], other: [Swaps], at: Int, depth: Int)
     no_line_is_doubled(key, at)
     orders_show_swaps(order_above(key, at), key[at], other[at])
     braid.crossing_twice_undoes(order_above(key, depth - 1), key[depth - 1])
-    braid.crossing_twice_undoes(order_above(other, depth - 1), other[depth - 1])
   }
 }

@@ -91,11 +91,8 @@ fn attempt(recipe: Recipe, edit rng: Rng) -> Checked {
 
   var checked = Checked.new(recipe.lines, tangled_braid(recipe, edit rng))
   var untried = List.filled_by(recipe.levels, at => at)
-  prove every at in 0..recipe.levels { untried[at] == at }
-  prove every at in 0..recipe.levels { untried.has(at) }
   rng.shuffle(edit untried)
   while not untried.is_empty() and checked.puzzle.cloud_count() < recipe.clouds {
-    invariant follows(checked, recipe)
     invariant every at in 0..recipe.levels { untried.has(at) or not could_hide(checked, at) }
     invariant if has_touching_clouds(checked) {
       every at in untried { is_cloud(checked, at - 1) or is_cloud(checked, at + 1) }
@@ -104,13 +101,14 @@ fn attempt(recipe: Recipe, edit rng: Rng) -> Checked {
     // Clouds that are spread out leave the solver some crossings to follow between them.
     next = untried.find_where(at => not is_beside_cloud(checked, at)) else 0
     spec before = checked
-    spec tried = untried[next]
     checked.try_to_hide(untried.remove(next))
+
+    // No cloud was taken away, so a level that had to stay visible still has to.
     prove keeps_clouds(before.puzzle, checked.puzzle)
-    prove not could_hide(checked, tried)
     prove every at in 0..recipe.levels { could_hide(before, at) or not could_hide(checked, at) }
   }
 
+  // With no cloud at all, level 0 could still be hidden, so the loop wouldn't have ended.
   proof first_cloud_always_fits(checked, 0)
   prove checked.puzzle.cloud_count() >= 1 or could_hide(checked, 0)
   checked

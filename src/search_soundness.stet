@@ -98,6 +98,8 @@ proof fn top_stays_real(
     }
   } by {
     spec longer = placement.with_item_at(at, swaps)
+
+    // It still leaves `trail` above this level, and so it leaves `next` below it.
     lower_levels_are_ignored(puzzle.levels, placement, longer, at)
     prove leaves(longer, next, puzzle, key, at + 1)
   }
@@ -124,7 +126,11 @@ proof fn bottom_stays_real(
     }
   } by {
     spec longer = placement.with_item_at(at, swaps)
+
+    // It still meets `next` above this level.
     lower_levels_are_ignored(puzzle.levels, placement, longer, at)
+
+    // The swaps that led up from `trail` also lead back down to it.
     braid.crossing_twice_undoes(trail.order, swaps)
     prove meets(longer, trail, puzzle, key, at + 1)
   }
