@@ -62,4 +62,9 @@ pub fn hide(lines: LineCount, key: [Swaps], clouds: [Int]) -> Puzzle {
   Puzzle { lines, levels, hidden_swaps, final_order: order }
 }
 
-pub fn Puzzle.cloud_count(self) -> Int { @levels.count(level => level is :cloud) }
+pub fn Puzzle.cloud_count(self) -> Int {
+  // The maker and its claims both count with this, so a slip here wouldn't show in them.
+  claim result == @levels.size - @levels.count(level => level is :visible(_))
+
+  @levels.count(level => level is :cloud)
+}
