@@ -7,6 +7,8 @@
   the solver isn't told that, so the answer has to be the only one even among those with empty clouds.
 - The spec gives no sizes. Here there are 3 to 8 lines and 2 to 16 levels, so that a puzzle fits one
   page, with colors that can be told apart and clouds that are large enough to draw in.
+- The code at the foot of the puzzle sheet is all that's needed to make the key again, so a pupil who
+  has the command can get the answer. Here that doesn't count against rule 5. Should it?
 
 ## Rules that must always hold
 1. The key is right: its swaps add up to the stated number, and bring every line to its owner.
@@ -15,6 +17,7 @@
 4. A level stays visible if hiding it would allow a second answer.
 5. The puzzle sheet gives away nothing that's behind a cloud, not even in its SVG source.
 6. The pictures show the very puzzle that was checked.
+7. A printed code always makes the same braid with the same clouds, in later versions too.
 
 ## Other rules
 - Every level has a swap, every line is in one, and at most one line ends below its own kite.

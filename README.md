@@ -29,13 +29,36 @@ so. Expect two at most with three lines, and about five with more.
 For every puzzle that the command makes, before it's drawn:
 - The key has the stated number of hidden swaps, agrees with the visible levels, and gives the final
   order.
-- No other placement of that many swaps does, even one that leaves a cloud empty. This rests on a
-  proof that the search from both ends misses no second answer.
-- A swap exchanges two neighbors, and a line is in at most one swap per level.
+- No other placement of that many swaps does, even one that leaves a cloud empty.
+- A swap exchanges two neighbors among the puzzle's lines, and a line is in at most one swap per level.
+- The search from both ends reports a second answer exactly when there is one. So a level that's tried
+  is hidden unless that would allow a second answer, and no other level changes.
+- The puzzle has the lines and levels that were asked for, at least one cloud, and no more clouds than
+  were asked for.
+- If it has fewer, hiding any other level as well would allow a second answer. Another braid, or
+  another choice of this one's levels, might still take more.
+- Clouds touch only if every level that could still be hidden is beside a cloud too.
+- Every level has a swap, every line is in one, and at most one line ends below its own kite.
+
+The proofs start from the four numbers of the code, and stop at the puzzle and its key in memory. They
+don't cover reading the options, drawing or saving. Nor do they say that a run ends, or never panics.
 
 ## What's only tested
-- That a level is never refused a cloud needlessly. The search is compared with a slow solver.
 - That the pictures show the puzzle and its key. The tests read them back, and a script solves the
   built program's sheets from the SVG alone, up to the largest size.
+- On sheets of every size: that each line has two loose ends in every cloud, the key's clouds are
+  where the puzzle's are, the line that moves right passes over the other, and the code is at the foot.
+- That the whole drawing lies inside a page that fits A4 and Letter with margins of 10 mm. A script
+  measures every size in Chromium, with that machine's fonts, and is skipped where there's no Chromium.
 - That the puzzle sheet gives nothing away. The code that draws it is also never given the key.
-- That braids are well tangled and get their clouds, and the command's options, files and messages.
+- That a printed code goes on making the same puzzle. src/printed_codes.txt pins 44 codes' braids.
+- That a tangled braid is found for every size, that up to 300 are tried, and that the best is kept.
+- That no kill, power cut or failing disk leaves a puzzle without its key, or half a sheet, and that
+  two runs can share a folder. These are simulated.
+- The command's options, files, messages and exit codes.
+- That the proofs mean by "an answer" what the spec does. The search is compared with a slow solver
+  that was written from the spec's words.
+
+## What's checked at run time
+- The options' ranges, and that there are no more clouds than levels.
+- Any index or sum that the compiler couldn't prove safe. A bug there stops the command.
