@@ -56,8 +56,8 @@ don't cover reading the options, drawing or saving. Nor do they say that a run e
 - That no kill, power cut or failing disk leaves a puzzle without its key, or half a sheet, and that
   two runs can share a folder. These are simulated.
 - The command's options, files, messages and exit codes.
-- That the proofs mean by "an answer" what the spec does. The search is compared with a slow solver
-  that was written from the spec's words.
+- That the proofs mean by a swap and an answer what the spec does (`has_swap` and `solves`). The
+  search is compared with a slow solver that was written from the spec's words.
 
 ## What's checked at run time
 - The options' ranges, and that there are no more clouds than levels.
