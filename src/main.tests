@@ -1,4 +1,5 @@
 // These tests run the real main on a simulated machine.
+import file_details
 import server/scenarios { CommandResult, read_file, run_command, write_file }
 import ./reading { Sheet, read_sheet }
 
@@ -99,6 +100,16 @@ test "refuses sizes that it can't draw" with scenarios {
   with_tool(() => {
     expect run_command(arguments)
       == CommandResult { exit_code: 2, stderr: "braid: {message} (see --help)\n" }
+  })
+}
+
+test "saves through a link in the current folder to a folder elsewhere" with scenarios {
+  with_tool(() => {
+    write_file("/usb/class/notes.txt", "")
+    file_details.make_symlink("/usb/class", "sheets")
+    result = run_command("--seed 3 -o sheets")
+    expect result.exit_code == 0 and result.stderr == ""
+    expect read_file("/usb/class/braid-5-6-2-3-puzzle.svg") is not none
   })
 }
 
