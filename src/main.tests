@@ -1,5 +1,6 @@
 // These tests run the real main on a simulated machine.
 import file_details
+import system
 import server/scenarios { CommandResult, read_file, run_command, write_file }
 import ./reading { Sheet, read_sheet }
 
@@ -110,6 +111,38 @@ test "saves through a link in the current folder to a folder elsewhere" with sce
     result = run_command("--seed 3 -o sheets")
     expect result.exit_code == 0 and result.stderr == ""
     expect read_file("/usb/class/braid-5-6-2-3-puzzle.svg") is not none
+  })
+}
+
+// The simulated machine's current folder is /here.
+test "both sheets are saved wherever --out leads, however it gets there" with scenarios {
+  folder = each("/here/class", "/usb/class")
+  link = each("/here/link", "/here/school/link", "/other/link")
+  named = each(folder, link)
+  start = if named.starts_with("/here/") { each("/here/", "", "./") } else { each("/", "../") }
+  spelled = start + named.trim_prefix("/here").trim_prefix("/")
+  below = each("", "/", "/new/folder")
+  with_tool(() => {
+    for place in [folder, "/here/school", "/other"] { write_file("{place}/notes.txt", "") }
+    file_details.make_symlink(system.any_path(folder), system.any_path(link))
+    result = run_command("--seed 3 -o {spelled}{below}")
+    expect result.exit_code == 0 and result.stderr == ""
+    for sheet in ["puzzle", "key"] {
+      expect read_file("{folder}{below.trim_suffix("/")}/braid-5-6-2-3-{sheet}.svg") is not none
+    }
+  })
+}
+
+test "a link that has a sheet's name can't make a run overwrite another file" with scenarios {
+  (sheet, target) = (each("puzzle", "key"), each("/here/marks.txt", "/usb/marks.txt"))
+  (options, folder) = each(("--seed 3", "/here"), ("--seed 3 -o sheets", "/here/sheets"))
+  with_tool(() => {
+    write_file(target, "marks")
+    write_file("{folder}/notes.txt", "")
+    link = "{folder}/braid-5-6-2-3-{sheet}.svg"
+    file_details.make_symlink(system.any_path(target), system.any_path(link))
+    expect run_command(options).exit_code == 1
+    expect read_file(target) == "marks"
   })
 }
 
