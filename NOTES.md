@@ -25,5 +25,6 @@
 - Levels that aren't beside a cloud are tried first, so clouds touch only when those run out.
 - The line that moves right always passes over the other. Over and under don't matter to an answer.
 - A missing output folder is made. The same options and seed replace the same two files.
+- The output folder may be a link. A link that has a sheet's own name is refused, and not followed.
 - The key is saved first, so a failure never leaves a new puzzle without its key.
 - The exit code is 0 even with fewer clouds, 1 if a sheet can't be saved, and 2 for a wrong option.
