@@ -6,6 +6,7 @@ Many picture viewers and converters use librsvg, which knows less of SVG than a 
 import ctypes
 import ctypes.util
 import itertools
+import math
 import os
 import re
 import subprocess
@@ -67,7 +68,7 @@ def check(file):
         return [item for item in root.iter() if item.get("class") == kind]
 
     strands = {tuple(map(int, re.findall(r"\d+", one.get("d")))): one.get("stroke") for one in drawn("strand")}
-    rings = [(int(ring.get("cx")), int(ring.get("cy"))) for ring in drawn("highlight")]
+    rings = {(int(one.get("cx")), int(one.get("cy"))): int(one.get("r")) for one in drawn("highlight")}
     assert strands, file
 
     # Any other color is a blend, at the edge of something.
@@ -82,6 +83,11 @@ def check(file):
         seen = [one for one, _ in itertools.groupby(one for one in seen if one in colors)]
         assert seen == expected, f"{file}: the line from {x}, {top} is painted {seen}, and not {expected}"
 
+    for (x, y), degrees in itertools.product(rings, range(360)):
+        angle = math.radians(degrees)
+        outline = (x + rings[x, y] * math.cos(angle), y + rings[x, y] * math.sin(angle))
+        assert color_at(*outline) != YELLOW, f"{file}: yellow spills out of the ring at {x}, {y}"
+
 
 name = ctypes.util.find_library("rsvg-2")
 librsvg = name and ctypes.CDLL(name)
@@ -89,5 +95,7 @@ if not hasattr(librsvg, "rsvg_handle_render_document"):
     Path(os.environ["SKIP_FILE"]).write_text("librsvg 2.46 or later isn't installed")
     sys.exit()
 
-for file in make_sheets(5, 6, 2, 3):
-    check(file)
+# Nothing but the lines and levels changes the shape of a crossing.
+for lines, levels in itertools.product(range(3, 9), range(2, 17)):
+    for file in make_sheets(lines, levels, min(levels - 1, 2), seed=3):
+        check(file)
