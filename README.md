@@ -48,6 +48,8 @@ don't cover reading the options, drawing or saving. Nor do they say that a run e
   built program's sheets from the SVG alone, up to the largest size.
 - On sheets of every size: that each line has two loose ends in every cloud, the key's clouds are
   where the puzzle's are, the line that moves right passes over the other, and the code is at the foot.
+- That a picture viewer shows which line passes over, and keeps the key's yellow inside its rings. A
+  script paints every size with librsvg, and is skipped where there's no librsvg.
 - That the whole drawing lies inside a page that fits A4 and Letter with margins of 10 mm. A script
   measures every size in Chromium, with that machine's fonts, and is skipped where there's no Chromium.
 - That the puzzle sheet gives nothing away. The code that draws it is also never given the key.

@@ -104,10 +104,13 @@ pub fn strand(from: Point, to: Point, color: Str, width: Int) -> Html {
     """
 }
 
-// Clears a path for a strand, so that it's seen to pass over the other one in a crossing.
+// Clears a path for the middle of a strand, so that it's seen to pass over the other one in a
+// crossing. There a strand is nearly straight, and half as steep as it is from end to end.
 pub fn clearing(from: Point, to: Point, background: Str) -> Html {
+  (x, y) = ((from.x + to.x) / 2, (from.y + to.y) / 2)
+  (across, down) = ((to.x - from.x) / 7, (to.y - from.y) / 14)
   """
-    <path d="{curve(from, to)}" fill="none" stroke="{background}" stroke-width="14" pathLength="100" stroke-dasharray="0 35 30 100" stroke-linecap="butt"/>
+    <path d="M{x - across} {y - down} L{x + across} {y + down}" stroke="{background}" stroke-width="14" stroke-linecap="butt"/>
     """
 }
 

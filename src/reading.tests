@@ -58,7 +58,7 @@ pub fn pieces(svg: Str, marker: Str) -> List<Text> {
 
 // The whole numbers in the first attribute with this name.
 pub fn numbers(piece: Str, name: Str) -> List<Int> {
-  attribute(piece, name).split_in(ascii_set(" ()MCHaZ")).filter_map(word => word.to_int())
+  attribute(piece, name).split_in(ascii_set(" ()MLCHaZ")).filter_map(word => word.to_int())
 }
 
 // The letter on the first label.

@@ -1,7 +1,7 @@
 import ./braid { LineCount }
 import ./maker { LevelCount, Recipe, make }
 import ./puzzle { hide }
-import ./reading { attribute, letter, numbers, pieces, read_sheet }
+import ./reading { Strand, attribute, letter, numbers, pieces, read_sheet }
 
 const letters = "ABCDEFGH"
 
@@ -159,13 +159,20 @@ fn count_right_over_left(svg: Str) -> Int {
 
   sheet.strands.filter(one => one.to.0 > one.from.0).count(right => {
     under = ends.find(((right.to.0, right.from.1), (right.from.0, right.to.1))) else return false
-    cut = ends.find((right.from, right.to)) else return false
-    over = ends.find_last_where(one => one == (right.from, right.to)) else return false
+    cut = paths.find_where(path => is_cut_for(right, path)) else return false
+    over = ends.find((right.from, right.to)) else return false
     is_ringed = sheet.cloud_on(sheet.level_at(right.from.1)) is not none
     under < cut < over
       and attribute(paths[cut], "stroke") == (if is_ringed { art.highlighter } else { art.sky })
       and numbers(paths[cut], "stroke-width")[0] > numbers(paths[over], "stroke-width")[0]
   })
+}
+
+// Whether a path is a straight stroke that runs down to the right through the middle of a strand.
+fn is_cut_for(strand: Strand, path: Str) -> Bool {
+  [x, y, end_x, end_y] = numbers(path, "d") else return false
+  middle = ((strand.from.0 + strand.to.0) / 2, (strand.from.1 + strand.to.1) / 2)
+  x < end_x and y < end_y and ((x + end_x) / 2, (y + end_y) / 2) == middle
 }
 
 test "the code is at the foot of both sheets" {
