@@ -9,6 +9,11 @@
   page, with colors that can be told apart and clouds that are large enough to draw in.
 - The code at the foot of the puzzle sheet is all that's needed to make the key again, so a pupil who
   has the command can get the answer. Here that doesn't count against rule 5. Should it?
+- Sheets that differ only in `--clouds` often share a braid, so 5-6-1-3 shows a level that 5-6-2-3
+  hides. Here README.md warns of that. Should they get different braids? That would break rule 7,
+  unless new codes were marked as new.
+- With four lines and five or more clouds, nearly every cloud hides the same two swaps, and the total
+  all but says so. Here that's allowed. Should such puzzles be passed over? That too meets rule 7.
 
 ## Rules that must always hold
 1. The key is right: its swaps add up to the stated number, and bring every line to its owner.
@@ -28,3 +33,4 @@
 - The output folder may be a link. A link that has a sheet's own name is refused, and not followed.
 - The key is saved first, so a failure never leaves a new puzzle without its key.
 - The exit code is 0 even with fewer clouds, 1 if a sheet can't be saved, and 2 for a wrong option.
+  If only the printed summary is lost, both sheets are saved, and it's 101, or 141 for a closed pipe.

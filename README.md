@@ -23,7 +23,11 @@ level. Both fit A4 or Letter paper.
 The code at the foot of each page is its lines, levels, clouds and seed, so it can be made again.
 One cloud is a warm-up, and three or more take real thought. A level stays visible if hiding it would
 allow a second answer, so a puzzle may get fewer clouds than you asked for, and the command then says
-so. Expect two at most with three lines, and about five with more.
+so. Expect two at most with three lines, and about five with more. Four lines can take more still, but
+from about five clouds up, nearly all of them hide the same pair of swaps.
+
+Give each sheet of a set its own seed, or leave the seed out. Sheets that differ only in `--clouds`
+often have the same braid, so the easier one shows what the harder one hides.
 
 ## What's proved
 For every puzzle that the command makes, before it's drawn:
@@ -37,7 +41,8 @@ For every puzzle that the command makes, before it's drawn:
   were asked for.
 - If it has fewer, hiding any other level as well would allow a second answer. Another braid, or
   another choice of this one's levels, might still take more.
-- Clouds touch only if every level that could still be hidden is beside a cloud too.
+- Clouds touch only if every level that could still be hidden is beside a cloud too. Another choice of
+  levels might have kept them apart.
 - Every level has a swap, every line is in one, and at most one line ends below its own kite.
 
 The proofs start from the four numbers of the code, and stop at the puzzle and its key in memory. They
@@ -57,7 +62,7 @@ don't cover reading the options, drawing or saving. Nor do they say that a run e
 - That a tangled braid is found for every size, that up to 300 are tried, and that the best is kept.
 - That no kill, power cut or failing disk leaves a puzzle without its key, or half a sheet, and that
   two runs can share a folder. These are simulated.
-- The command's options, files, messages and exit codes.
+- The command's options, files, messages and exit codes, and saving through a link to a folder.
 - That the proofs mean by a swap and an answer what the spec does (`has_swap` and `solves`). The
   search is compared with a slow solver that was written from the spec's words.
 
