@@ -23,10 +23,11 @@ const random_seeds = 1_000_000
 fn run(options: Options) {
   Options { lines, levels, clouds, .. } = options
   seed = options.seed else Random.below(random_seeds)
-  made = maker.make(Recipe { lines, levels, clouds, seed })
+  recipe = Recipe { lines, levels, clouds, seed }
+  made = maker.make(recipe)
 
   // The names hold the whole recipe, so one puzzle's sheets never replace another's.
-  code = "{lines}-{levels}-{clouds}-{seed}"
+  code = recipe.code()
   folder: Path = if options.out is some(named) { named.path() } else { "." }
   key_file: Path = "{folder}/braid-{code}-key.svg"
   puzzle_file: Path = "{folder}/braid-{code}-puzzle.svg"

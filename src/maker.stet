@@ -16,6 +16,9 @@ pub type CloudCount = Int where 1 <= it <= max_levels
 // The same recipe always makes the same puzzle.
 pub data Recipe { lines: LineCount, levels: LevelCount, clouds: CloudCount, seed: Int }
 
+// What's printed on a sheet, so that it can be made again.
+pub fn Recipe.code(self) -> Text { "{@lines}-{@levels}-{@clouds}-{@seed}" }
+
 // Whether a puzzle is of the recipe's size, is well tangled, and has no cloud too many.
 pub spec fn follows(made: Checked, recipe: Recipe) -> Bool {
   made.puzzle.lines == recipe.lines
