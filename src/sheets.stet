@@ -34,9 +34,13 @@ fn Grid.point(self, place: Int, depth: Int) -> Point {
 
 fn below(point: Point, distance: Int) -> Point { Point { x: point.x, y: point.y + distance } }
 
+// Each sheet as a file of its own.
+pub fn puzzle_svg(puzzle: Puzzle, code: Str) -> Text { draw_puzzle(puzzle, code).xml() + "\n" }
+pub fn key_svg(checked: Checked, code: Str) -> Text { draw_key(checked, code).xml() + "\n" }
+
 // Draws the solver's sheet. It isn't given the key, and its lines are all one color, since colors
 // would show where each one comes out of a cloud.
-pub fn puzzle_svg(puzzle: Puzzle, code: Str) -> Text {
+pub fn draw_puzzle(puzzle: Puzzle, code: Str) -> Html {
   grid = Grid(puzzle)
   var parts = clouds(puzzle, grid)
   for at, level in puzzle.levels {
@@ -61,7 +65,7 @@ pub fn puzzle_svg(puzzle: Puzzle, code: Str) -> Text {
 }
 
 // Draws the teacher's sheet, where each line has its kite's color all the way down.
-pub fn key_svg(checked: Checked, code: Str) -> Text {
+pub fn draw_key(checked: Checked, code: Str) -> Html {
   puzzle = checked.puzzle
   grid = Grid(puzzle)
   var parts = clouds(puzzle, grid), letters = List<Html>(), order = braid.first_order
@@ -154,12 +158,12 @@ fn clouds(puzzle: Puzzle, grid: Grid) -> List<Html> {
 data Heading { title: Text, lead: Text, details: List<Text> }
 
 // Puts a braid between its kites and owners, on a page that fits both A4 and Letter paper.
-fn page(puzzle: Puzzle, heading: Heading, code: Str, braid_parts: [Html]) -> Text {
+fn page(puzzle: Puzzle, heading: Heading, code: Str, braid_parts: [Html]) -> Html {
   grid = Grid(puzzle)
   ground = grid.point(0, grid.levels).y + tether + 104
   height = ground + 72
   center = page_width / 2
-  svg: Html = """
+  """
     <svg xmlns="http://www.w3.org/2000/svg" width="190mm" height="250mm" viewBox="0 0 {page_width} {height}" font-family="Helvetica, Arial, sans-serif" text-anchor="middle" stroke-linecap="round" stroke-linejoin="round">
     <title>{heading.title}</title>
     <rect width="{page_width}" height="{height}" fill="{art.white}"/>
@@ -172,7 +176,6 @@ fn page(puzzle: Puzzle, heading: Heading, code: Str, braid_parts: [Html]) -> Tex
     <text x="{center}" y="{height - 8}" font-size="13" fill="{ink}">Puzzle {code}</text>
     </svg>
     """
-  svg.xml() + "\n"
 }
 
 fn heading_text(heading: Heading) -> Html {
