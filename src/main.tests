@@ -200,3 +200,134 @@ test "two runs can save in the same new folder at once" with scenarios {
   other_seed = each(3, 4)
   with_tool(() => scenarios.check_concurrent("--seed 3 -o sheets", "--seed {other_seed} -o sheets"))
 }
+
+test "prints a set's name, its rows and its two paths" with scenarios {
+  (arguments, printed) = each(
+    (
+      "--pupils 3 --seed 3",
+      """
+        Set 5-6-2-3-3-3 has 3 sheets, each hiding 3 swaps behind 2 clouds.
+        1. 5-6-2-5 level 1: AB DE; level 6: BD
+        2. 5-6-2-6 level 3: ED; level 5: CB DE
+        3. 5-6-2-9 level 2: AD CE; level 5: DC
+        ./braid-set-5-6-2-3-3-3-puzzles.html
+        ./braid-set-5-6-2-3-3-3-keys.html
+        """,
+    ),
+    (
+      "--pupils 1 --swaps 4 --seed 3 -o class",
+      """
+        Set 5-6-2-3-4-1 has 1 sheet, each hiding 4 swaps behind 2 clouds.
+        1. 5-6-2-7 level 2: AD CE; level 5: DE BA
+        class/braid-set-5-6-2-3-4-1-puzzles.html
+        class/braid-set-5-6-2-3-4-1-keys.html
+        """,
+    ),
+    (
+      "--lines 3 --levels 3 --clouds 1 --seed 0 --pupils 5",
+      """
+        Set 3-3-1-0-1-5 has 5 sheets, each hiding 1 swap behind 1 cloud.
+        1. 3-3-1-0 level 2: AC
+        2. 3-3-1-2 level 1: AB
+        3. 3-3-1-9 level 2: AC
+        4. 3-3-1-10 level 2: AC
+        5. 3-3-1-11 level 1: AB
+        ./braid-set-3-3-1-0-1-5-puzzles.html
+        ./braid-set-3-3-1-0-1-5-keys.html
+        """,
+    ),
+    (
+      "--lines 5 --levels 6 --clouds 5 --seed 0 --pupils 2",
+      """
+        Set 5-6-5-0-10-2 has 2 sheets, each hiding 10 swaps behind 5 clouds.
+        1. 5-6-5-4 level 1: BC DE; level 2: AC BE; level 3: CA BD; level 5: AE DB; level 6: EA CB
+        2. 5-6-5-5 level 1: BC DE; level 2: AC BE; level 3: AE BD; level 4: CE AD; level 6: ED AB
+        ./braid-set-5-6-5-0-10-2-puzzles.html
+        ./braid-set-5-6-5-0-10-2-keys.html
+        """,
+    ),
+  )
+  with_tool(() => {
+    expect run_command(arguments) == CommandResult { stdout: "{printed}\n" }
+  })
+}
+
+test "a lost sheet and its key can be made again from its code" with scenarios {
+  with_tool(() => {
+    expect run_command("--pupils 3 --seed 3").exit_code == 0
+    expect run_command("--seed 9") == CommandResult {
+      stdout: "Puzzle 5-6-2-9 hides 3 swaps behind 2 clouds.\n./braid-5-6-2-9-puzzle.svg\n./braid-5-6-2-9-key.svg\n",
+    }
+
+    for sheet in ["puzzle", "key"] {
+      svg = read_file("braid-5-6-2-9-{sheet}.svg") else panic("the {sheet} wasn't saved")
+      expect read_file("braid-set-5-6-2-3-3-3-{sheet}s.html") is some(html) and html.contains(svg)
+    }
+  })
+}
+
+test "a set with a random seed can be made again from its name, which replaces its files"
+    with scenarios {
+  with_tool(() => {
+    first = run_command("--pupils 4")
+    name = first.stdout.words().list()[1]
+    ["5", "6", "2", seed, swaps, "4"] = name.split('-').list() else panic("{name} isn't this set's")
+    files = ["puzzles", "keys"].map(kind => "braid-set-{name}-{kind}.html")
+    saved = files.map(file => read_file(file))
+    for file in files { write_file(file, "earlier") }
+
+    expect run_command("--seed {seed} --swaps {swaps} --pupils 4") == first
+    expect files.map(file => read_file(file)) == saved
+  })
+}
+
+test "a set that can't be completed saves nothing, and says what to change" with scenarios {
+  (arguments, message) = each(
+    (
+      "--lines 3 --levels 3 --clouds 1 --seed 0 --pupils 7",
+      "only 6 of 7 in 2000 seeds; try fewer --pupils, or more --lines or --levels",
+    ),
+    (
+      "--lines 8 --levels 3 --seed 0 --pupils 1 --swaps 8",
+      "only 0 of 1 in 2000 seeds; try leaving out --swaps, or else fewer --pupils or more --lines or --levels",
+    ),
+    (
+      "--lines 3 --levels 6 --clouds 3 --seed 0 --pupils 2",
+      "only 0 of 2 before 20 puzzles fell short of clouds; try fewer --clouds",
+    ),
+    (
+      "--seed 72057594037927936 --pupils 2",
+      "only 1 of 2 up to the largest seed; try a lower --seed",
+    ),
+  )
+  with_tool(() => {
+    expect run_command("{arguments} -o class")
+      == CommandResult { exit_code: 1, stderr: "braid: the set reached {message}\n" }
+    expect not io.exists("class")
+  })
+}
+
+test "refuses a set's options when they're out of range" with scenarios {
+  range = "--swaps must be from clouds to clouds x (lines / 2, rounded down)"
+  (arguments, message) = each(
+    ("--pupils 0", "--pupils must be 1 to 40"),
+    ("--pupils 41", "--pupils must be 1 to 40"),
+    ("--swaps 3", "--swaps needs --pupils"),
+    ("--pupils 3 --swaps -1", range),
+    ("--pupils 3 --swaps 1", range),
+    ("--pupils 3 --swaps 5", range),
+    ("--lines 3 --pupils 3 --swaps 3", range),
+  )
+  with_tool(() => {
+    expect run_command(arguments)
+      == CommandResult { exit_code: 2, stderr: "braid: {message} (see --help)\n" }
+  })
+}
+
+test "accepts a set's options at both ends of their ranges" with scenarios {
+  (pupils, swaps) = (each(1, 40), each(2, 4))
+  with_tool(() => {
+    result = run_command("--seed 0 --pupils {pupils} --swaps {swaps}")
+    expect result.exit_code == 0 and result.stdout.starts_with("Set 5-6-2-0-{swaps}-{pupils} has")
+  })
+}
