@@ -331,3 +331,66 @@ test "accepts a set's options at both ends of their ranges" with scenarios {
     expect result.exit_code == 0 and result.stdout.starts_with("Set 5-6-2-0-{swaps}-{pupils} has")
   })
 }
+
+test "if a set's keys can't be saved, neither are its puzzles" with scenarios {
+  with_tool(() => {
+    write_file("braid-set-5-6-2-3-3-3-keys.html/in-the-way", "")
+    expect run_command("--pupils 3 --seed 3") == CommandResult {
+      exit_code: 1,
+      stderr: "braid: \"./braid-set-5-6-2-3-3-3-keys.html\": it's a folder\n",
+    }
+
+    expect read_file("braid-set-5-6-2-3-3-3-puzzles.html") is none
+  })
+}
+
+test "a set saves just its two files, even through a link to a folder" with scenarios {
+  with_tool(() => {
+    write_file("/usb/class/notes.txt", "")
+    file_details.make_symlink("/usb/class", "sheets")
+    expect run_command("--pupils 3 --seed 3 -o sheets").exit_code == 0
+    expect io.list_names("/usb/class")
+      == ["braid-set-5-6-2-3-3-3-keys.html", "braid-set-5-6-2-3-3-3-puzzles.html", "notes.txt"]
+  })
+}
+
+test "a link that has the name of a set's file isn't followed" with scenarios {
+  kind = each("puzzles", "keys")
+  (options, folder) = each(("--seed 3", "/here"), ("--seed 3 -o sheets", "/here/sheets"))
+  with_tool(() => {
+    (target, link) = ("{folder}/marks.txt", "{folder}/braid-set-5-6-2-3-3-3-{kind}.html")
+    write_file(target, "marks")
+    file_details.make_symlink(system.any_path(target), system.any_path(link))
+    result = run_command("--pupils 3 {options}")
+    expect result.exit_code == 1 and result.stdout == ""
+    expect read_file(target) == "marks"
+  })
+}
+
+test "no kill, power cut or failing disk leaves a set without its keys, or half a file"
+    with scenarios {
+  set = class_set.choose(Recipe { lines: 3, levels: 2, clouds: 1, seed: 0 }, 2, none)
+  with_tool(() => {
+    result =
+      simulate(() => run_command("--lines 3 --levels 2 --clouds 1 --seed 0 --pupils 2 -o sheets"))
+    for is_after_power_cut in [false, true] {
+      if is_after_power_cut { scenarios.power_loss() }
+      keys = read_file("sheets/braid-set-3-2-1-0-1-2-keys.html")
+      puzzles = read_file("sheets/braid-set-3-2-1-0-1-2-puzzles.html")
+      expect keys is none or keys == booklets.keys_html(set)
+      expect puzzles is none or puzzles == booklets.puzzles_html(set)
+      expect puzzles is none or keys is not none
+      expect result.exit_code != 0 or puzzles is not none
+    }
+  })
+}
+
+test "two runs can save sets in the same new folder at once" with scenarios {
+  other_seed = each(3, 4)
+  with_tool(() => {
+    scenarios.check_concurrent(
+      "--pupils 2 --seed 3 -o sheets",
+      "--pupils 2 --seed {other_seed} -o sheets",
+    )
+  })
+}
