@@ -8,9 +8,10 @@ section + section { break-before: page; }
 /* A long row wraps, and stays on one page. */
 .row { margin: 0; padding: 1mm 0 1mm 8mm; text-indent: -8mm; border-top: 0.5pt solid #ccc; break-inside: avoid; }
 
-/* The header and the picture take 258 mm, and Letter has 259 between these margins. */
-.sheet { display: flex; flex-direction: column; break-inside: avoid; }
-.sheet header { flex: none; height: 8mm; display: flex; justify-content: space-between; align-items: flex-end; }
+/* The header and the picture take 258 mm, and Letter has 259 between these margins. Without the
+   gap, the picture's white background can cover the line for the name. */
+.sheet { display: flex; flex-direction: column; gap: 1mm; break-inside: avoid; }
+.sheet header { flex: none; height: 7mm; display: flex; justify-content: space-between; align-items: flex-end; }
 .sheet .name { width: 60%; border-bottom: 0.75pt solid; }
 
 /* If a printer needs wider margins, the picture shrinks to stay on its page. */
