@@ -7,11 +7,12 @@ import os
 import re
 import subprocess
 import xml.etree.ElementTree as ElementTree
+from pathlib import Path
 
 
-def read_sheet(path):
+def read_sheet(svg):
     """Returns the kites' letters, the owners' letters, each level's moves, and the heading."""
-    root = ElementTree.parse(path).getroot()
+    root = ElementTree.fromstring(svg)
 
     def drawn(kind, attribute):
         items = [item for item in root.iter() if item.get("class") == kind]
@@ -63,12 +64,43 @@ def check(lines, levels, clouds, seed):
     printed = subprocess.check_output([os.environ["PROGRAM"], *options.split()], text=True)
     _, puzzle_file, key_file = printed.splitlines()
 
-    kites, owners, shown, words = read_sheet(puzzle_file)
+    kites, owners, shown, words = read_sheet(Path(puzzle_file).read_text())
     assert (len(kites), len(shown)) == (lines, levels) and 1 <= shown.count(()) <= clouds, options
     total = int(re.search(r"exactly (\d+) swap", words)[1])
-    key_kites, key_owners, key, _ = read_sheet(key_file)
+    key_kites, key_owners, key, _ = read_sheet(Path(key_file).read_text())
     assert (key_kites, key_owners) == (kites, owners), options
     assert solve(kites, owners, shown, total) == [key], options
+
+
+def check_set(lines, levels, clouds, seed, pupils):
+    options = f"--lines {lines} --levels {levels} --clouds {clouds} --seed {seed} --pupils {pupils}"
+    printed = subprocess.check_output([os.environ["PROGRAM"], *options.split()], text=True)
+    summary, *rows, puzzles_file, keys_file = printed.splitlines()
+    total = int(re.search(r"hiding (\d+) swap", summary)[1])
+    puzzles, keys = (
+        [read_sheet(svg) for svg in re.findall("<svg.*?</svg>", Path(file).read_text(), re.DOTALL)]
+        for file in (puzzles_file, keys_file)
+    )
+    assert len(rows) == len(puzzles) == len(keys) == len({tuple(key) for _, _, key, _ in keys}) == pupils, options
+
+    neighbors_drawing = None
+    for row, (kites, owners, shown, words), (_, _, key, _) in zip(rows, puzzles, keys):
+        assert (len(kites), len(shown), shown.count(())) == (lines, levels, clouds), row
+        assert f"exactly {total} swap" in words and solve(kites, owners, shown, total) == [key], row
+        assert row.split(" ", 2)[2] == spell_out(kites, shown, key), row
+        drawing = {at: key[at] for at in range(levels) if not shown[at]}
+        assert drawing != neighbors_drawing, row
+        neighbors_drawing = drawing
+
+
+def spell_out(order, shown, answer):
+    clouds = []
+    for at, moves in enumerate(answer):
+        pairs = [order[place] + order[source] for place, source in enumerate(moves) if source > place]
+        if not shown[at]:
+            clouds.append(f"level {at + 1}: {' '.join(pairs)}")
+        order = [order[source] for source in moves]
+    return "; ".join(clouds)
 
 
 for seed in range(10):
@@ -78,3 +110,8 @@ check(3, 2, 1, 0)
 check(3, 16, 16, 0)
 check(8, 2, 2, 0)
 check(8, 16, 16, 2**56)  # The largest of everything.
+
+check_set(3, 3, 1, 0, 6)  # The longest set of this size.
+check_set(5, 6, 2, 0, 40)
+check_set(4, 16, 7, 0, 40)
+check_set(8, 16, 3, 2**56 - 1999, 40)
