@@ -97,6 +97,8 @@ fn ClassSet.offer(edit self, take sheet: Sheet) {
   if @sheets.any(earlier => earlier.made.key == sheet.made.key) { return }
   if @sheets.last() is some(neighbor) {
     if drawing(neighbor.made) == drawing(sheet.made) { return }
+
+    // Each puzzle has only its key's answer, so it was enough to compare the keys.
     prove defeats_copying(neighbor.made.puzzle, sheet.made.puzzle)
   }
 

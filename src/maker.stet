@@ -111,8 +111,9 @@ fn attempt(recipe: Recipe, edit rng: Rng) -> Checked {
     prove every at in 0..recipe.levels { could_hide(before, at) or not could_hide(checked, at) }
   }
 
-  // With no cloud at all, level 0 could still be hidden, so the loop wouldn't have ended.
   proof first_cloud_always_fits(checked, 0)
+
+  // With no cloud at all, level 0 could still be hidden, so the loop wouldn't have ended.
   prove checked.puzzle.cloud_count() >= 1 or could_hide(checked, 0)
   checked
 }
