@@ -8,7 +8,7 @@ solver draws them in so that every line reaches its owner. There's exactly one w
     tmp/braid --out tmp/sheets
     tmp/braid --lines 7 --levels 9 --clouds 3 --seed 42 --out tmp/sheets
 
-Each run saves two SVG pages, such as `braid-7-9-3-42-puzzle.svg` and `braid-7-9-3-42-key.svg`. The
+A puzzle is two SVG pages, such as `braid-7-9-3-42-puzzle.svg` and `braid-7-9-3-42-key.svg`. The
 key shows each line in its kite's color, rings the hidden swaps, and spells out the row after each
 level. Both fit A4 or Letter paper.
 
@@ -17,17 +17,53 @@ level. Both fit A4 or Letter paper.
 | `--lines N` | kites, from 3 to 8 | 5 |
 | `--levels N` | levels, from 2 to 16 | 6 |
 | `--clouds N` | levels to hide, from 1 up to all of them | 2 |
-| `--seed N` | repeats a puzzle | random |
+| `--seed N` | repeats a puzzle or a set | random |
+| `--pupils N` | makes a set of 1 to 40 sheets | a single puzzle |
+| `--swaps N` | swaps that each sheet of a set hides, from clouds to clouds × (lines ÷ 2, rounded down) | the total that fills a set first |
 | `-o`, `--out FOLDER` | where to save | the current folder |
 
 The code at the foot of each page is its lines, levels, clouds and seed, so it can be made again.
+**That remakes the key too,** so a pupil who has the command can get the answer from their own sheet.
+
 One cloud is a warm-up, and three or more take real thought. A level stays visible if hiding it would
 allow a second answer, so a puzzle may get fewer clouds than you asked for, and the command then says
 so. Expect two at most with three lines, and about five with more. Four lines can take more still, but
 from about five clouds up, nearly all of them hide the same pair of swaps.
 
-Give each sheet of a set its own seed, or leave the seed out. Sheets that differ only in `--clouds`
-often have the same braid, so the easier one shows what the harder one hides.
+If you make sheets one at a time, give each its own seed, or leave the seed out. Sheets that differ
+only in `--clouds` often have the same braid, so the easier one shows what the harder one hides.
+
+## A set for a whole class
+
+    $ tmp/braid --pupils 3 --seed 3 --out tmp/sheets
+    Set 5-6-2-3-3-3 has 3 sheets, each hiding 3 swaps behind 2 clouds.
+    1. 5-6-2-5 level 1: AB DE; level 6: BD
+    2. 5-6-2-6 level 3: ED; level 5: CB DE
+    3. 5-6-2-9 level 2: AD CE; level 5: DC
+    tmp/sheets/braid-set-5-6-2-3-3-3-puzzles.html
+    tmp/sheets/braid-set-5-6-2-3-3-3-keys.html
+
+Every pupil gets a different braid, with the same number of clouds and of hidden swaps.
+
+**To print,** open each file in a browser and print it upright on A4 or Letter, the puzzles on one side
+of the paper. Each sheet has its own page, with its number and a line for a name. Hand them out in
+order, since two in a row never need the same drawing, but two that are further apart may.
+
+**To mark,** use the list at the front of the keys, which has the rows above. A row gives a sheet's
+number, its code and its clouds from the top. `level 2: AD CE` means that on level 2, line A crosses
+line D on its right, and further right, C crosses E.
+
+**To remake a lost sheet,** print its page again, or take its code from the list. This makes sheet 3 and
+its key as SVG, without the number and the line for a name:
+
+    tmp/braid --lines 5 --levels 6 --clouds 2 --seed 9
+
+The set's name is its lines, levels, clouds, seed, swaps and pupils, and those remake all of it.
+
+A set is chosen from the puzzles of `--seed` and the seeds after it, so two sets whose seeds are less
+than 2000 apart may share braids. The command gives up after 2000 seeds, at the twentieth puzzle that's
+short of clouds, or after the largest seed. It then saves nothing, and says what to change. Most sets
+take under a second. With seven or eight lines and five or more clouds, one can take a minute or more.
 
 ## What's proved
 For every puzzle that the command makes, before it's drawn:
@@ -45,8 +81,15 @@ For every puzzle that the command makes, before it's drawn:
   levels might have kept them apart.
 - Every level has a swap, every line is in one, and at most one line ends below its own kite.
 
-The proofs start from the four numbers of the code, and stop at the puzzle and its key in memory. They
-don't cover reading the options, drawing or saving. Nor do they say that a run ends, or never panics.
+And for every set that it makes:
+- It has exactly the sheets, lines, levels and clouds that were asked for, and one total of hidden
+  swaps, which is `--swaps` if that was given.
+- No two sheets share a braid, and no two in a row are solved by the same drawing.
+- Each sheet is the puzzle that the four numbers of its code make alone, so all of the above holds.
+
+The proofs start from the options' numbers, and stop at the puzzles and their keys in memory. They
+don't cover reading the options, drawing or saving. Nor do they say that a set is found, or that a run
+ends, or never panics.
 
 ## What's only tested
 - That the pictures show the puzzle and its key. The tests read them back, and a script solves the
@@ -58,6 +101,14 @@ don't cover reading the options, drawing or saving. Nor do they say that a run e
 - That the whole drawing lies inside a page that fits A4 and Letter with margins of 10 mm. A script
   measures every size in Chromium, with that machine's fonts, and is skipped where there's no Chromium.
 - That the puzzle sheet gives nothing away. The code that draws it is also never given the key.
+- Which puzzles join a set, which total is chosen, and when the search gives up. It's compared with a
+  slow chooser, and tried on both sides of each limit.
+- That a set's pages hold the very pictures that their codes make alone, and that nothing else in the
+  puzzles' file depends on the answers.
+- That each row of the marking list gives its sheet's answer. A script solves whole sets from the SVG.
+- That a set prints one sheet to a page on A4 and Letter, with nothing cut off, and its list in at least
+  10 point. A script prints three sets in Chromium, and is skipped where there's none. No other
+  browser is tried.
 - That a printed code goes on making the same puzzle. src/printed_codes.txt pins 44 codes' braids.
 - That a tangled braid is found for every size, that up to 300 are tried, and that the best is kept.
 - That no kill, power cut or failing disk leaves a puzzle without its key, or half a sheet, and that
@@ -67,5 +118,5 @@ don't cover reading the options, drawing or saving. Nor do they say that a run e
   search is compared with a slow solver that was written from the spec's words.
 
 ## What's checked at run time
-- The options' ranges, and that there are no more clouds than levels.
+- The options' ranges, that there are no more clouds than levels, and that `--swaps` has `--pupils`.
 - Any index or sum that the compiler couldn't prove safe. A bug there stops the command.
