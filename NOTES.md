@@ -1,7 +1,9 @@
 # Notes
 
 ## Open questions
-None.
+- What should `--hide` do when clouds on all the listed levels would allow a second answer? The ticket
+  says to put them there, and rules 2 and 4 forbid it. The rules are kept: the braid stays the same,
+  and some listed levels stay visible, as below. It could refuse such a puzzle instead.
 
 ## Rules that must always hold
 1. The key is right: its swaps add up to the stated number, and bring every line to its owner.
@@ -15,17 +17,20 @@ None.
 8. A set has exactly the sheets and clouds that were asked for, and one total of hidden swaps.
 9. No two sheets of a set share a braid, and no two in a row are solved by the same drawing.
 10. In a set, a sheet's key and its row both give its one answer, and its code alone remakes it.
+11. With `--hide`, no cloud is on a level that wasn't listed.
+12. A code alone remakes its puzzle, whatever order the levels were typed in.
 
 ## Other rules
 - There are 3 to 8 lines and 2 to 16 levels, so that a puzzle fits one page, with colors that can be
   told apart and clouds that are large enough to draw in.
 - Every level has a swap, every line is in one, and at most one line ends below its own kite.
 - No cloud is empty. The solver isn't told that, so a rival answer counts even if it leaves one empty.
-- Up to 300 braids are tried for the clouds that were asked for, and the best one is kept. So a single
+- Up to 300 braids are tried for the number in `--clouds`, and the best one is kept. So a single
   puzzle may get fewer clouds, and the command then says so.
 - Codes that differ only in clouds may share a braid, and four lines may take many clouds that nearly
   all hide the same swaps. README.md warns of both, and that a sheet's code remakes its key.
-- Levels that aren't beside a cloud are tried first, so clouds touch only when those run out.
+- Without `--hide`, levels that aren't beside a cloud are tried first, so clouds touch only when those
+  run out.
 - The line that moves right always passes over the other. Over and under don't matter to an answer.
 - A missing output folder is made. The same options and seed replace the same two files.
 - The output folder may be a link. A link that has either file's name is refused, and not followed.
@@ -33,6 +38,13 @@ None.
 - The exit code is 0 even if a single puzzle has fewer clouds, 1 if a file can't be saved or a set
   can't be completed, and 2 for a wrong option. If only the printed summary is lost, both files are
   saved, and it's 101, or 141 for a closed pipe.
+
+### Listed levels
+- `--hide` tries its levels from the top down. One stays visible if hiding it as well as the clouds
+  above it would allow a second answer. No other braid is tried.
+- The command then names the levels that stayed visible, and the code still has all that were listed.
+  For a set, such a puzzle is short of clouds.
+- A level is read like any other option's number, so `02` and `+2` are 2, and a space is refused.
 
 ### Sets
 - Seeds are tried upward by one. A puzzle joins the set unless it's short of clouds, hides another
