@@ -1,0 +1,38 @@
+// The levels that the teacher wants hidden.
+
+// The levels are numbered from 1, as on a sheet. They're kept in rising order, so that neither a
+// puzzle nor its code can depend on the order they were typed in.
+pub type LevelList { pub readonly numbers: List<Int> }
+  claim @numbers.size >= 1 and every number in @numbers { number >= 1 }
+  claim every at, number in @numbers {
+    every earlier in 0..at { @numbers[earlier] < number }
+  }
+
+// Returns none if there's no level, if one is below 1, or if one comes twice.
+pub fn LevelList.from_numbers(typed: [Int]) -> LevelList? {
+  numbers = typed.sorted()
+  if (try numbers.first()) < 1 { return none }
+  for at in 1..numbers.size {
+    if numbers[at - 1] == numbers[at] { return none }
+  }
+
+  LevelList { numbers }
+}
+
+pub fn LevelList.join(self, separator: Str) -> Text {
+  @numbers.map(number => "{number}").join(separator)
+}
+
+pub LevelList is Shown {
+  fn text(self) -> Text { @join(",") }
+}
+
+pub LevelList is FromText {
+  misfit = "must list levels from 1 to --levels, once each, with commas between them"
+
+  fn read(text: Str) -> LevelList? {
+    var typed = List<Int>()
+    for item in text.split(',') { typed.push(try item.to_int()) }
+    LevelList.from_numbers(typed)
+  }
+}
