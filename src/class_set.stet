@@ -36,7 +36,7 @@ pub type ClassSet {
 
 spec fn is_as_asked(sheet: Sheet, start: Recipe, swaps: Int) -> Bool {
   sheet.recipe == Recipe { ..start, seed: sheet.recipe.seed }
-    and sheet.made.puzzle.cloud_count() == start.clouds
+    and sheet.made.puzzle.cloud_count() == start.clouds.count()
     and sheet.made.puzzle.hidden_swaps == swaps
 }
 
@@ -73,7 +73,7 @@ pub fn choose(start: Recipe, pupils: PupilCount, swaps: Int?) -> ClassSet {
     if seed > largest_seed { fail Incomplete { longest, pupils, limit: :last_seed } }
     recipe = Recipe { ..start, seed }
     made = maker.make(recipe)
-    if made.puzzle.cloud_count() < start.clouds {
+    if made.puzzle.cloud_count() < start.clouds.count() {
       short += 1
       if short == max_short { fail Incomplete { longest, pupils, limit: :short_of_clouds } }
       continue

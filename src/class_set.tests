@@ -1,5 +1,5 @@
 fn recipe(lines: Int, levels: Int, clouds: Int, seed: Int) -> Recipe {
-  Recipe { lines, levels, clouds, seed }
+  Recipe { lines, levels, clouds: :anywhere(clouds), seed }
 }
 
 fn ClassSet.seeds(self) -> List<Int> { @sheets.map(sheet => sheet.recipe.seed) }
@@ -85,7 +85,7 @@ fn slow_set(start: Recipe, pupils: Int, total: Int) -> List<Int> {
       }
     }
 
-    if clouds < start.clouds {
+    if clouds < start.clouds.count() {
       short += 1
     } else if hidden.size == total and not braids.has(made.key) and hidden != before {
       seeds.push(seed)
@@ -113,7 +113,7 @@ test "the sheets are those that the slow chooser finds" (
 ) {
   start = recipe(lines, levels, min(clouds, levels), seed)
   var sets = List<List<Int>>()
-  for total in start.clouds..=start.clouds * (lines / 2) {
+  for total in start.clouds.count()..=start.clouds.count() * (lines / 2) {
     seeds = slow_set(start, pupils, total)
     expect_choice(start, pupils, total, seeds)
     sets.push(seeds)

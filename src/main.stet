@@ -32,7 +32,7 @@ const random_seeds = 1_000_000
 fn run(options: Options) {
   Options { lines, levels, clouds, .. } = options
   seed = options.seed else Random.below(random_seeds)
-  recipe = Recipe { lines, levels, clouds, seed }
+  recipe = Recipe { lines, levels, clouds: :anywhere(clouds), seed }
   folder: Path = if options.out is some(named) { named.path() } else { "." }
   if options.pupils is some(pupils) {
     save_set(class_set.choose(recipe, pupils, options.swaps), folder)
@@ -59,9 +59,9 @@ fn save_puzzle(recipe: Recipe, folder: Path) {
   Console.print("Puzzle {code} hides {swaps} behind {hidden.with_noun("cloud", "clouds")}.")
   Console.print("{puzzle_file}")
   Console.print("{key_file}")
-  if hidden < recipe.clouds {
+  if hidden < recipe.clouds.count() {
     io.print_error(
-      "braid: only {hidden} of the {recipe.clouds} clouds fit, since hiding any other level would allow a second answer"
+      "braid: only {hidden} of the {recipe.clouds.count()} clouds fit, since hiding any other level would allow a second answer"
     )
   }
 }
@@ -78,7 +78,7 @@ fn save_set(set: ClassSet, folder: Path) {
 
   count = set.sheets.size.with_noun("sheet", "sheets")
   swaps = set.swaps.with_noun("swap", "swaps")
-  clouds = set.start.clouds.with_noun("cloud", "clouds")
+  clouds = set.start.clouds.count().with_noun("cloud", "clouds")
   Console.print("Set {name} has {count}, each hiding {swaps} behind {clouds}.")
   for row in marking.rows(set) { Console.print(row) }
   Console.print("{puzzles_file}")

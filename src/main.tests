@@ -14,7 +14,7 @@ test "saves a puzzle and its key, and says where" with scenarios {
       stdout: "Puzzle 5-6-2-3 hides 2 swaps behind 2 clouds.\n./braid-5-6-2-3-puzzle.svg\n./braid-5-6-2-3-key.svg\n",
     }
 
-    made = maker.make(Recipe { lines: 5, levels: 6, clouds: 2, seed: 3 })
+    made = maker.make(Recipe { lines: 5, levels: 6, clouds: :anywhere(2), seed: 3 })
     expect read_file("braid-5-6-2-3-puzzle.svg") == sheets.puzzle_svg(made.puzzle, "5-6-2-3")
     expect read_file("braid-5-6-2-3-key.svg") == sheets.key_svg(made, "5-6-2-3")
   })
@@ -179,7 +179,7 @@ test "reports a puzzle that can't be saved after its key was" with scenarios {
 
 test "no kill, power cut or failing disk leaves a puzzle without its key, or half a sheet"
     with scenarios {
-  made = maker.make(Recipe { lines: 3, levels: 2, clouds: 1, seed: 0 })
+  made = maker.make(Recipe { lines: 3, levels: 2, clouds: :anywhere(1), seed: 0 })
   with_tool(() => {
     result = simulate(() => run_command("--lines 3 --levels 2 --clouds 1 --seed 0 -o sheets"))
 
@@ -369,7 +369,7 @@ test "a link that has the name of a set's file isn't followed" with scenarios {
 
 test "no kill, power cut or failing disk leaves a set without its keys, or half a file"
     with scenarios {
-  set = class_set.choose(Recipe { lines: 3, levels: 2, clouds: 1, seed: 0 }, 2, none)
+  set = class_set.choose(Recipe { lines: 3, levels: 2, clouds: :anywhere(1), seed: 0 }, 2, none)
   with_tool(() => {
     result =
       simulate(() => run_command("--lines 3 --levels 2 --clouds 1 --seed 0 --pupils 2 -o sheets"))

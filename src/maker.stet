@@ -2,6 +2,7 @@
 import random { Rng }
 import ./braid { LineCount, Swaps }
 import ./checked { Checked, first_cloud_always_fits, keeps_clouds, must_stay_visible }
+import ./level_list { LevelList }
 import ./puzzle { order_above }
 
 // With more levels than this, a cloud would be printed too small to draw in.
@@ -13,17 +14,39 @@ const max_attempts = 300
 pub type LevelCount = Int where 2 <= it <= max_levels
 pub type CloudCount = Int where 1 <= it <= max_levels
 
+// The clouds that were asked for: so many wherever they fit, or one on each listed level.
+pub type Clouds = anywhere(CloudCount) | on(LevelList)
+
+pub fn Clouds.count(self) -> Int {
+  match self {
+    :anywhere(count) => count
+    :on(listed) => listed.numbers.size
+  }
+}
+
+// Whether a cloud may go on this level, counting from 0.
+pub spec fn Clouds.may_cover(self, at: Int) -> Bool {
+  self is not :on(listed) or listed.numbers.has(at + 1)
+}
+
+fn Clouds.code(self) -> Text {
+  match self {
+    :anywhere(count) => "{count}"
+    :on(listed) => "h{listed.join(".")}"
+  }
+}
+
 // The same recipe always makes the same puzzle.
-pub data Recipe { lines: LineCount, levels: LevelCount, clouds: CloudCount, seed: Int }
+pub data Recipe { lines: LineCount, levels: LevelCount, clouds: Clouds, seed: Int }
 
 // What's printed on a sheet, so that it can be made again.
-pub fn Recipe.code(self) -> Text { "{@lines}-{@levels}-{@clouds}-{@seed}" }
+pub fn Recipe.code(self) -> Text { "{@lines}-{@levels}-{@clouds.code()}-{@seed}" }
 
 // Whether a puzzle is of the recipe's size, is well tangled, and has no cloud too many.
 pub spec fn follows(made: Checked, recipe: Recipe) -> Bool {
   made.puzzle.lines == recipe.lines
     and made.puzzle.levels.size == recipe.levels
-    and made.puzzle.cloud_count() <= recipe.clouds
+    and made.puzzle.cloud_count() <= recipe.clouds.count()
     and (every swaps in made.key { braid.swap_count(swaps) >= 1 })
     and tangles(recipe.lines, made.key)
 }
@@ -45,10 +68,10 @@ pub spec fn could_hide(made: Checked, at: Int) -> Bool {
     and not must_stay_visible(made.puzzle, made.key, at)
 }
 
-// Whether a puzzle has all the recipe's clouds, or else no room for another.
+// Whether a puzzle has all the recipe's clouds, or else no room for another where it may go.
 pub spec fn has_all_clouds_that_fit(made: Checked, recipe: Recipe) -> Bool {
-  made.puzzle.cloud_count() == recipe.clouds
-    or every at in 0..recipe.levels { not could_hide(made, at) }
+  made.puzzle.cloud_count() == recipe.clouds.count()
+    or every at in 0..recipe.levels { not (recipe.clouds.may_cover(at) and could_hide(made, at)) }
 }
 
 // Whether clouds touch only if each other level that could be hidden is beside a cloud too.
@@ -66,8 +89,31 @@ spec fn is_cloud(made: Checked, at: Int) -> Bool {
   0 <= at < made.puzzle.levels.size and made.puzzle.levels[at] is :cloud
 }
 
-// Returns the first puzzle that has all the recipe's clouds, or else the one that came closest.
 pub fn make(recipe: Recipe) -> Checked {
+  claim follows(result, recipe)
+  claim has_all_clouds_that_fit(result, recipe)
+  claim result.puzzle.cloud_count() >= 1
+  claim if recipe.clouds is :anywhere(_) { spreads_clouds(result) }
+
+  match recipe.clouds {
+    :anywhere(_) => best_attempt(recipe)
+    :on(listed) => {
+      key = best_attempt(Recipe { ..recipe, clouds: :anywhere(1) }).key
+      hide_listed(recipe.lines, key, listed)
+    }
+  }
+}
+
+// Tries the levels from the top down. Even a listed one stays visible if hiding it would allow a
+// second answer.
+fn hide_listed(lines: LineCount, key: [Swaps], listed: LevelList) -> Checked {
+  var checked = Checked.new(lines, key)
+  for number in listed.numbers { checked.try_to_hide(number - 1) }
+  checked
+}
+
+// Returns the first puzzle that has all the recipe's clouds, or else the one that came closest.
+fn best_attempt(recipe: Recipe) -> Checked {
   claim follows(result, recipe)
   claim has_all_clouds_that_fit(result, recipe)
   claim result.puzzle.cloud_count() >= 1
@@ -76,7 +122,7 @@ pub fn make(recipe: Recipe) -> Checked {
   var rng = random.new(recipe.seed)
   var best = attempt(recipe, edit rng)
   for _ in 1..max_attempts {
-    if best.puzzle.cloud_count() == recipe.clouds { break }
+    if best.puzzle.cloud_count() == recipe.clouds.count() { break }
     next = attempt(recipe, edit rng)
     if next.puzzle.cloud_count() > best.puzzle.cloud_count() { best = next }
   }
@@ -95,7 +141,7 @@ fn attempt(recipe: Recipe, edit rng: Rng) -> Checked {
   var checked = Checked.new(recipe.lines, tangled_braid(recipe, edit rng))
   var untried = List.filled_by(recipe.levels, at => at)
   rng.shuffle(edit untried)
-  while not untried.is_empty() and checked.puzzle.cloud_count() < recipe.clouds {
+  while not untried.is_empty() and checked.puzzle.cloud_count() < recipe.clouds.count() {
     invariant every at in 0..recipe.levels { untried.has(at) or not could_hide(checked, at) }
     invariant if has_touching_clouds(checked) {
       every at in untried { is_cloud(checked, at - 1) or is_cloud(checked, at + 1) }

@@ -3,7 +3,7 @@ import ./maker { LevelCount, Recipe }
 import ./puzzle { Puzzle }
 
 test "a row has the sheet's number, its code, and its clouds from the top" {
-  set = class_set.choose(Recipe { lines: 5, levels: 6, clouds: 2, seed: 3 }, 1, 4)
+  set = class_set.choose(Recipe { lines: 5, levels: 6, clouds: :anywhere(2), seed: 3 }, 1, 4)
   expect rows(set) == ["1. 5-6-2-7 level 2: AD CE; level 5: DE BA"]
 }
 
@@ -15,7 +15,7 @@ test "a pupil who draws what a row says uses the stated total, and delivers ever
   clouds: FewClouds,
   seed: Int,
 ) {
-  made = maker.make(Recipe { lines, levels, clouds, seed })
+  made = maker.make(Recipe { lines, levels, clouds: :anywhere(clouds), seed })
   expect_solves(made.puzzle, answer(made))
 }
 

@@ -10,7 +10,7 @@ test "the puzzle sheet shows the puzzle that was checked" (
   levels: LevelCount,
   seed: Int,
 ) {
-  puzzle = make(Recipe { lines, levels, clouds: 2, seed }).puzzle
+  puzzle = make(Recipe { lines, levels, clouds: :anywhere(2), seed }).puzzle
   svg = puzzle_svg(puzzle, "code")
   sheet = read_sheet(svg)
 
@@ -51,7 +51,7 @@ test "on the key, each kite's color and letter can be followed down to its owner
   levels: LevelCount,
   seed: Int,
 ) {
-  svg = key_svg(make(Recipe { lines, levels, clouds: 2, seed }), "code")
+  svg = key_svg(make(Recipe { lines, levels, clouds: :anywhere(2), seed }), "code")
   sheet = read_sheet(svg)
   beads = pieces(svg, `<g class="bead"`)
     .map(bead => ((numbers(bead, "cx")[0], numbers(bead, "cy")[0]), letter(bead)))
@@ -75,7 +75,7 @@ test "the key draws the answer, and rings just the swaps that were hidden" (
   levels: LevelCount,
   seed: Int,
 ) {
-  made = make(Recipe { lines, levels, clouds: 2, seed })
+  made = make(Recipe { lines, levels, clouds: :anywhere(2), seed })
   svg = key_svg(made, "code")
   sheet = read_sheet(svg)
 
@@ -95,7 +95,12 @@ test "the key draws the answer, and rings just the swaps that were hidden" (
 // Runs the test once for each size, with one to three clouds.
 fn each_size() -> Checked {
   (lines, levels) = (each(3..=8), each(2..=16))
-  make(Recipe { lines, levels, clouds: min(levels, 1 + (lines + levels) % 3), seed: levels })
+  make(Recipe {
+    lines,
+    levels,
+    clouds: :anywhere(min(levels, 1 + (lines + levels) % 3)),
+    seed: levels,
+  })
 }
 
 test "each line has two loose ends in every cloud, with room to draw between them" {
@@ -135,7 +140,7 @@ test "the key's clouds, levels, kites and owners are just where the puzzle's are
 }
 
 test "on the key, no cloud covers a line or a ring" {
-  svg = key_svg(make(Recipe { lines: 5, levels: 7, clouds: 3, seed: 0 }), "code")
+  svg = key_svg(make(Recipe { lines: 5, levels: 7, clouds: :anywhere(3), seed: 0 }), "code")
   drawn_later = svg.cut_text(each(`class="strand"`, `class="highlight"`)).1
   expect drawn_later is some(rest) and not rest.contains(`class="cloud"`)
 }
