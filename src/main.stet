@@ -1,11 +1,14 @@
-// braid [--lines N] [--levels N] [--clouds N] [--seed N] [--pupils N [--swaps N]] [--out FOLDER]
+// braid [--lines N] [--levels N] [--clouds N | --hide LEVELS] [--seed N]
+//       [--pupils N [--swaps N]] [--out FOLDER]
 import cli
 import io
 import ./booklets
 import ./braid { LineCount }
 import ./class_set { ClassSet, Incomplete, PupilCount }
-import ./maker { CloudCount, LevelCount, Recipe }
+import ./level_list { LevelList }
+import ./maker { CloudCount, Clouds, LevelCount, Recipe }
 import ./marking
+import ./puzzle { Puzzle }
 import ./sheets
 
 // Makes a puzzle of kite lines with some crossings hidden by clouds, and saves it and its key as
@@ -13,26 +16,38 @@ import ./sheets
 data Options {
   lines: LineCount = 5,    // how many kites
   levels: LevelCount = 6,  // how many levels of swaps
-  clouds: CloudCount = 2,  // how many levels to hide, if the answer stays unique
+  clouds: CloudCount?,     // how many levels to hide, if the answer stays unique (2 by default)
+  hide: LevelList?,        // which levels to hide, such as 2,4, in place of --clouds
   seed: Size?,             // repeats a puzzle (random if left out)
   pupils: PupilCount?,     // makes a set with this many sheets, from --seed upward
   swaps: Int?,             // how many swaps each sheet of a set hides (chosen if left out)
   out: cli.File?,          // where to save (the current folder if left out)
 }
-  where clouds <= levels, "--clouds is more than --levels",
+  where hide is none or clouds is none, "--hide can't be given with --clouds",
+    hide is not some(listed) or listed.numbers.all(number => number <= levels),
+    "--hide lists a level that's more than --levels",
+    clouds is not some(count) or count <= levels, "--clouds is more than --levels",
     swaps is none or pupils is not none, "--swaps needs --pupils",
-    swaps is not some(total) or clouds <= total <= clouds * (lines / 2),
+    swaps is not some(total) or can_hold(asked_for(clouds, hide), total, lines),
     "--swaps must be from clouds to clouds x (lines / 2, rounded down)"
 
-Options is cli.Cli { out as "-o --out FOLDER" }
+Options is cli.Cli { hide as "--hide LEVELS", out as "-o --out FOLDER" }
+
+fn asked_for(count: CloudCount?, hide: LevelList?) -> Clouds {
+  if hide is some(listed) { :on(listed) } else { :anywhere(count else 2) }
+}
+
+fn can_hold(clouds: Clouds, swaps: Int, lines: LineCount) -> Bool {
+  clouds.count() <= swaps <= clouds.count() * (lines / 2)
+}
 
 // Short enough to copy from a printed sheet.
 const random_seeds = 1_000_000
 
 fn run(options: Options) {
-  Options { lines, levels, clouds, .. } = options
+  Options { lines, levels, clouds, hide, .. } = options
   seed = options.seed else Random.below(random_seeds)
-  recipe = Recipe { lines, levels, clouds: :anywhere(clouds), seed }
+  recipe = Recipe { lines, levels, clouds: asked_for(clouds, hide), seed }
   folder: Path = if options.out is some(named) { named.path() } else { "." }
   if options.pupils is some(pupils) {
     save_set(class_set.choose(recipe, pupils, options.swaps), folder)
@@ -60,10 +75,21 @@ fn save_puzzle(recipe: Recipe, folder: Path) {
   Console.print("{puzzle_file}")
   Console.print("{key_file}")
   if hidden < recipe.clouds.count() {
-    io.print_error(
-      "braid: only {hidden} of the {recipe.clouds.count()} clouds fit, since hiding any other level would allow a second answer"
-    )
+    reason = why_short(made.puzzle, recipe.clouds)
+    io.print_error("braid: only {hidden} of the {recipe.clouds.count()} clouds fit, since {reason}")
   }
+}
+
+fn why_short(puzzle: Puzzle, clouds: Clouds) -> Text {
+  visible: Text = match clouds {
+    :anywhere(_) => "any other level"
+    :on(listed) => {
+      left = listed.numbers.filter(number => puzzle.levels[number - 1] is not :cloud)
+      "level {left.map(number => "{number}").join(" or ")} as well"
+    }
+  }
+
+  "hiding {visible} would allow a second answer"
 }
 
 fn save_set(set: ClassSet, folder: Path) {
@@ -91,6 +117,7 @@ fn explain(incomplete: Incomplete, options: Options) -> LogLine {
     :seeds_tried if options.swaps is not none => "in {class_set.max_seeds} seeds; try leaving out --swaps, or else fewer --pupils or more --lines or --levels"
     :seeds_tried =>
       "in {class_set.max_seeds} seeds; try fewer --pupils, or more --lines or --levels"
+    :short_of_clouds if options.hide is not none => "before {class_set.max_short} puzzles fell short of clouds; try fewer --pupils, or fewer or other levels in --hide"
     :short_of_clouds =>
       "before {class_set.max_short} puzzles fell short of clouds; try fewer --clouds"
     :last_seed => "up to the largest seed; try a lower --seed"

@@ -246,6 +246,28 @@ test "prints a set's name, its rows and its two paths" with scenarios {
         ./braid-set-5-6-5-0-10-2-keys.html
         """,
     ),
+    (
+      "--hide 6,1 --seed 24 --pupils 3",
+      """
+        Set 5-6-h1.6-24-2-3 has 3 sheets, each hiding 2 swaps behind 2 clouds.
+        1. 5-6-h1.6-26 level 1: BC; level 6: CA
+        2. 5-6-h1.6-27 level 1: CD; level 6: DE
+        3. 5-6-h1.6-28 level 1: BC; level 6: BD
+        ./braid-set-5-6-h1.6-24-2-3-puzzles.html
+        ./braid-set-5-6-h1.6-24-2-3-keys.html
+        """,
+    ),
+    (
+      "--hide 3 --seed 14 --pupils 3 --swaps 2",
+      """
+        Set 5-6-h3-14-2-3 has 3 sheets, each hiding 2 swaps behind 1 cloud.
+        1. 5-6-h3-14 level 3: AC ED
+        2. 5-6-h3-16 level 3: AB ED
+        3. 5-6-h3-30 level 3: BC DE
+        ./braid-set-5-6-h3-14-2-3-puzzles.html
+        ./braid-set-5-6-h3-14-2-3-keys.html
+        """,
+    ),
   )
   with_tool(() => {
     expect run_command(arguments) == CommandResult { stdout: "{printed}\n" }
@@ -392,5 +414,104 @@ test "two runs can save sets in the same new folder at once" with scenarios {
       "--pupils 2 --seed 3 -o sheets",
       "--pupils 2 --seed {other_seed} -o sheets",
     )
+  })
+}
+
+fn read_saved(name: Str) -> Text { read_file(name) else panic("{name} wasn't saved") }
+
+// The levels that have a cloud in a picture, numbered from 1 at the top.
+fn cloudy_levels(svg: Str) -> List<Int> {
+  sheet = read_sheet(svg)
+  sheet.clouds.map(cloud => sheet.level_at(cloud.top) + 1)
+}
+
+test "--hide puts its levels in the summary and the files' names" with scenarios {
+  with_tool(() => {
+    expect run_command("--hide 4,2 --seed 7") == CommandResult {
+      stdout: "Puzzle 5-6-h2.4-7 hides 3 swaps behind 2 clouds.\n./braid-5-6-h2.4-7-puzzle.svg\n./braid-5-6-h2.4-7-key.svg\n",
+    }
+
+    expect run_command("--lines 7 --levels 12 --hide 12,9,10 --seed 1 -o lesson") == CommandResult {
+      stdout: "Puzzle 7-12-h9.10.12-1 hides 7 swaps behind 3 clouds.\nlesson/braid-7-12-h9.10.12-1-puzzle.svg\nlesson/braid-7-12-h9.10.12-1-key.svg\n",
+    }
+  })
+}
+
+test "both sheets have clouds on just the listed levels, and the code" with scenarios {
+  sheet = each("puzzle", "key")
+  with_tool(() => {
+    expect run_command("--hide 4,2 --seed 7").exit_code == 0
+    svg = read_saved("braid-5-6-h2.4-7-{sheet}.svg")
+    expect cloudy_levels(svg) == [2, 4] and svg.contains(">Puzzle 5-6-h2.4-7<")
+  })
+}
+
+test "a listed level that would allow a second answer stays visible, in whatever order it's typed"
+    with scenarios {
+  typed = each("1,6", "6,1")
+  with_tool(() => {
+    result = run_command("--hide {typed} --seed 0")
+    expect result.exit_code == 0 and result.stdout.contains("behind 1 cloud.")
+    expect result.stderr
+      == "braid: only 1 of the 2 clouds fit, since hiding level 6 as well would allow a second answer\n"
+    expect cloudy_levels(read_saved("braid-5-6-h1.6-0-puzzle.svg")) == [1]
+  })
+}
+
+test "names every listed level that stayed visible" with scenarios {
+  with_tool(() => {
+    expect run_command("--hide 6,5,4,3,2,1 --seed 0").stderr
+      == "braid: only 2 of the 6 clouds fit, since hiding level 2 or 4 or 5 or 6 as well would allow a second answer\n"
+    expect cloudy_levels(read_saved("braid-5-6-h1.2.3.4.5.6-0-puzzle.svg")) == [1, 3]
+  })
+}
+
+test "refuses a wrong --hide" with scenarios {
+  misfit = "--hide must list levels from 1 to --levels, once each, with commas between them"
+  too_large = "--hide lists a level that's more than --levels"
+  both = "--hide can't be given with --clouds"
+  (arguments, message) = each(
+    ("--hide=", misfit),
+    ("--hide 2,", misfit),
+    ("--hide 0", misfit),
+    ("--hide -1", misfit),
+    ("--hide 2.4", misfit),
+    ("--hide 2,4,2", misfit),
+    ("--hide 2,7", too_large),
+    ("--hide 17,2 --levels 16", too_large),
+    ("--hide 2,4 --clouds 2", both),
+    ("--clouds 7 --hide 2", both),
+  )
+  with_tool(() => {
+    expect run_command(arguments)
+      == CommandResult { exit_code: 2, stderr: "braid: {message} (see --help)\n" }
+  })
+}
+
+test "--swaps has a range for the number of levels listed" with scenarios {
+  (typed, least, most) = each(("3", 1, 2), ("1,3,5", 3, 6))
+  with_tool(() => {
+    for swaps in [least - 1, most + 1] {
+      expect run_command("--hide {typed} --pupils 2 --swaps {swaps}") == CommandResult {
+        exit_code: 2,
+        stderr: "braid: --swaps must be from clouds to clouds x (lines / 2, rounded down) (see --help)\n",
+      }
+    }
+
+    for swaps in [least, most] {
+      expect run_command("--hide {typed} --pupils 1 --swaps {swaps} --seed 3").exit_code == 0
+    }
+  })
+}
+
+test "a set whose listed levels too often stay visible saves nothing, and says what to change"
+    with scenarios {
+  with_tool(() => {
+    expect run_command("--lines 3 --hide 1,3,5 --seed 0 --pupils 2 -o class") == CommandResult {
+      exit_code: 1,
+      stderr: "braid: the set reached only 0 of 2 before 20 puzzles fell short of clouds; try fewer --pupils, or fewer or other levels in --hide\n",
+    }
+
+    expect not io.exists("class")
   })
 }
