@@ -1,3 +1,5 @@
+import ./level_list { LevelList }
+
 fn recipe(lines: Int, levels: Int, clouds: Int, seed: Int) -> Recipe {
   Recipe { lines, levels, clouds: :anywhere(clouds), seed }
 }
@@ -111,9 +113,18 @@ test "the sheets are those that the slow chooser finds" (
   seed: Size,
   pupils: PupilCount,
 ) {
-  start = recipe(lines, levels, min(clouds, levels), seed)
+  expect_slow_choices(recipe(lines, levels, min(clouds, levels), seed), pupils)
+}
+
+test "with listed levels, the sheets are those that the slow chooser finds" {
+  listed = LevelList.read(each("3", "1,6", "3,4", "1,3,5")) else panic("these are all lists")
+  start = Recipe { lines: each(4, 5), levels: 6, clouds: :on(listed), seed: 0 }
+  expect_slow_choices(start, each(3, 30))
+}
+
+fn expect_slow_choices(start: Recipe, pupils: PupilCount) {
   var sets = List<List<Int>>()
-  for total in start.clouds.count()..=start.clouds.count() * (lines / 2) {
+  for total in start.clouds.count()..=start.clouds.count() * (start.lines / 2) {
     seeds = slow_set(start, pupils, total)
     expect_choice(start, pupils, total, seeds)
     sets.push(seeds)

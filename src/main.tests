@@ -51,12 +51,21 @@ fn describe_braid(key: Sheet) -> Text {
     .join(" ")
 }
 
+fn options_for(code: Str) -> Text {
+  [lines, levels, clouds, seed] = code.split('-').list() else panic("a code has four parts")
+  hidden = if clouds.strip_prefix("h") is some(listed) {
+    "--hide {listed.replace(".", ",")}"
+  } else {
+    "--clouds {clouds}"
+  }
+
+  "--lines {lines} --levels {levels} {hidden} --seed {seed}"
+}
+
 test "a code that was printed earlier still makes the same puzzle" with scenarios {
   (code, expected) = each(printed_codes.lines()).cut(' ')
-  [lines, levels, clouds, seed] = code.split('-').list() else panic("a code has four parts")
   with_tool(() => {
-    options = "--lines {lines} --levels {levels} --clouds {clouds} --seed {seed}"
-    expect run_command(options).exit_code == 0
+    expect run_command(options_for(code)).exit_code == 0
     key = read_file("braid-{code}-key.svg") else panic("the key wasn't saved")
     expect describe_braid(read_sheet(key)) == expected
 
@@ -513,5 +522,20 @@ test "a set whose listed levels too often stay visible saves nothing, and says w
     }
 
     expect not io.exists("class")
+  })
+}
+
+test "a class gets the listed levels hidden, and each row's code remakes its sheet" with scenarios {
+  with_tool(() => {
+    printed = run_command("--hide 6,1 --seed 24 --pupils 3").stdout
+    for row in printed.lines()[1..4] {
+      code = row.words().list()[1]
+      expect run_command(options_for(code)).exit_code == 0
+      for sheet in ["puzzle", "key"] {
+        svg = read_saved("braid-{code}-{sheet}.svg")
+        expect cloudy_levels(svg) == [1, 6]
+        expect read_saved("braid-set-5-6-h1.6-24-2-3-{sheet}s.html").contains(svg)
+      }
+    }
   })
 }

@@ -42,3 +42,9 @@
 8-8-1-901184 05 246 05 46 13 26 03 (5)
 8-12-1-320100 6 24 13 05 46 3 246 135 (26) 15 03 46
 8-16-1-739016 36 25 36 0246 03 14 2 04 02 13 46 25 04 15 (026) 3
+5-6-h2.4-7 02 (13) 02 (1) 02 1
+7-12-h9.10.12-1 15 24 05 2 1 4 35 024 (135) (024) 35 (1)
+5-6-h3.4-1 3 02 (3) (2) 3 1
+5-6-h1.6-0 (3) 0 2 03 2 03
+5-6-h1.2.3.4.5.6-0 (3) 0 (2) 03 2 03
+8-16-h16-72057594037927936 1 04 26 5 026 0 146 36 024 136 5 6 25 1 5 (06)
