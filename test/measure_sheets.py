@@ -35,9 +35,9 @@ document.querySelector("pre").textContent = JSON.stringify([...document.querySel
 </script>"""
 
 
-def make_sheets(lines, levels):
+def make_sheets(lines, levels, clouds):
     # The largest seed has the longest code.
-    options = f"--lines {lines} --levels {levels} --clouds {min(levels, 3)} --seed {2**56} --out sheets"
+    options = f"--lines {lines} --levels {levels} {clouds} --seed {2**56} --out sheets"
     return subprocess.check_output([os.environ["PROGRAM"], *options.split()], text=True).splitlines()[1:]
 
 
@@ -61,9 +61,14 @@ if not browser:
     Path(os.environ["SKIP_FILE"]).write_text("Chromium isn't installed")
     sys.exit()
 
-files = [file for lines in range(3, 9) for levels in range(2, 17) for file in make_sheets(lines, levels)]
+files = []
+for levels in range(2, 17):
+    for lines in range(3, 9):
+        files += make_sheets(lines, levels, f"--clouds {min(levels, 3)}")
+    # Listing every level makes the code longer still.
+    files += make_sheets(8, levels, "--hide " + ",".join(str(at + 1) for at in range(levels)))
 sheets = measure(browser, files)
-assert len(sheets) == len(files) == 180
+assert len(sheets) == len(files) == 210
 for file, sheet in zip(files, sheets):
     width, height = sheet["size"]
     for paper, (paper_width, paper_height) in PAPERS.items():

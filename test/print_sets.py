@@ -146,3 +146,4 @@ for paper in PAPERS:
     assert check("--lines 3 --levels 2 --clouds 1 --seed 0 --pupils 1", paper) == 1
     assert check(f"--lines 4 --levels 16 --clouds 7 --seed {long_seed} --pupils 40", paper) > 1
     assert check(f"--lines 8 --levels 16 --clouds 5 --seed {long_seed} --pupils 2", paper, margin=25) == 1
+    assert check(f"--lines 8 --levels 16 --hide 12,14,16 --seed {long_seed} --pupils 2", paper) == 1

@@ -59,21 +59,36 @@ def solve(kites, owners, levels, total):
     return ways.get((owners, total), [])
 
 
+def ask_for(clouds):
+    """`clouds` is a number, or a list of levels."""
+    return f"--clouds {clouds}" if isinstance(clouds, int) else f"--hide {','.join(map(str, clouds))}"
+
+
+def count_missing(clouds, shown):
+    """Checks that a sheet has only clouds that were asked for, and returns how many it lacks."""
+    hidden = {number for number, moves in enumerate(shown, 1) if not moves}
+    asked = clouds if isinstance(clouds, int) else len(clouds)
+    assert 1 <= len(hidden) <= asked and (isinstance(clouds, int) or hidden <= set(clouds)), (clouds, hidden)
+    return asked - len(hidden)
+
+
 def check(lines, levels, clouds, seed):
-    options = f"--lines {lines} --levels {levels} --clouds {clouds} --seed {seed} --out sheets"
+    """Returns how many clouds didn't fit."""
+    options = f"--lines {lines} --levels {levels} {ask_for(clouds)} --seed {seed} --out sheets"
     printed = subprocess.check_output([os.environ["PROGRAM"], *options.split()], text=True)
     _, puzzle_file, key_file = printed.splitlines()
 
     kites, owners, shown, words = read_sheet(Path(puzzle_file).read_text())
-    assert (len(kites), len(shown)) == (lines, levels) and 1 <= shown.count(()) <= clouds, options
+    assert (len(kites), len(shown)) == (lines, levels), options
     total = int(re.search(r"exactly (\d+) swap", words)[1])
     key_kites, key_owners, key, _ = read_sheet(Path(key_file).read_text())
     assert (key_kites, key_owners) == (kites, owners), options
     assert solve(kites, owners, shown, total) == [key], options
+    return count_missing(clouds, shown)
 
 
 def check_set(lines, levels, clouds, seed, pupils):
-    options = f"--lines {lines} --levels {levels} --clouds {clouds} --seed {seed} --pupils {pupils}"
+    options = f"--lines {lines} --levels {levels} {ask_for(clouds)} --seed {seed} --pupils {pupils}"
     printed = subprocess.check_output([os.environ["PROGRAM"], *options.split()], text=True)
     summary, *rows, puzzles_file, keys_file = printed.splitlines()
     total = int(re.search(r"hiding (\d+) swap", summary)[1])
@@ -85,7 +100,7 @@ def check_set(lines, levels, clouds, seed, pupils):
 
     neighbors_drawing = None
     for row, (kites, owners, shown, words), (_, _, key, _) in zip(rows, puzzles, keys):
-        assert (len(kites), len(shown), shown.count(())) == (lines, levels, clouds), row
+        assert (len(kites), len(shown), count_missing(clouds, shown)) == (lines, levels, 0), row
         assert f"exactly {total} swap" in words and solve(kites, owners, shown, total) == [key], row
         assert row.split(" ", 2)[2] == spell_out(kites, shown, key), row
         drawing = {at: key[at] for at in range(levels) if not shown[at]}
@@ -115,3 +130,10 @@ check_set(3, 3, 1, 0, 6)  # The longest set of this size.
 check_set(5, 6, 2, 0, 40)
 check_set(4, 16, 7, 0, 40)
 check_set(8, 16, 3, 2**56 - 1999, 40)
+
+# Some of these braids would have a second answer with both levels hidden.
+for listed in ([6, 1], [3, 4]):
+    assert {check(5, 6, listed, seed) for seed in range(10)} == {0, 1}
+    check_set(5, 6, listed, 0, 5)
+check(8, 16, list(range(1, 17)), 2**56)
+check_set(8, 16, [16], 2**56 - 1999, 40)
