@@ -37,6 +37,7 @@ pub type ClassSet {
 spec fn is_as_asked(sheet: Sheet, start: Recipe, swaps: Int) -> Bool {
   sheet.recipe == Recipe { ..start, seed: sheet.recipe.seed }
     and sheet.made.puzzle.cloud_count() == start.clouds.count()
+    and (start.clouds is not :on(listed) or maker.hides_all(sheet.made, listed))
     and sheet.made.puzzle.hidden_swaps == swaps
 }
 

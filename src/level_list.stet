@@ -10,6 +10,12 @@ pub type LevelList { pub readonly numbers: List<Int> }
 
 // Returns none if there's no level, if one is below 1, or if one comes twice.
 pub fn LevelList.from_numbers(typed: [Int]) -> LevelList? {
+  claim (result is not none)
+    == (typed.size >= 1
+      and typed.all(number => number >= 1)
+      and typed.all_distinct(number => number))
+  claim if result is some(listed) { is_permutation(listed.numbers, typed) }
+
   numbers = typed.sorted()
   if (try numbers.first()) < 1 { return none }
   for at in 1..numbers.size {
@@ -17,6 +23,17 @@ pub fn LevelList.from_numbers(typed: [Int]) -> LevelList? {
   }
 
   LevelList { numbers }
+}
+
+pub proof fn order_is_ignored(typed: [Int], retyped: [Int]) {
+  require is_permutation(typed, retyped)
+  claim LevelList.from_numbers(typed) == LevelList.from_numbers(retyped)
+
+  // The same numbers have only one rising order, and one list has a repeat only if the other does.
+  permutation_distinct(typed, retyped, number => number)
+  if LevelList.from_numbers(typed) is some(one) and LevelList.from_numbers(retyped) is some(other) {
+    permutation_sorted(one.numbers, other.numbers, (a, b) => a < b)
+  }
 }
 
 pub fn LevelList.join(self, separator: Str) -> Text {

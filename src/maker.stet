@@ -38,15 +38,18 @@ fn Clouds.code(self) -> Text {
 
 // The same recipe always makes the same puzzle.
 pub data Recipe { lines: LineCount, levels: LevelCount, clouds: Clouds, seed: Int }
+  where clouds is not :on(listed) or every number in listed.numbers { number <= levels }
 
 // What's printed on a sheet, so that it can be made again.
 pub fn Recipe.code(self) -> Text { "{@lines}-{@levels}-{@clouds.code()}-{@seed}" }
 
-// Whether a puzzle is of the recipe's size, is well tangled, and has no cloud too many.
+// Whether a puzzle is of the recipe's size, is well tangled, and has no cloud too many or on a
+// level that wasn't listed.
 pub spec fn follows(made: Checked, recipe: Recipe) -> Bool {
   made.puzzle.lines == recipe.lines
     and made.puzzle.levels.size == recipe.levels
     and made.puzzle.cloud_count() <= recipe.clouds.count()
+    and (every at in 0..recipe.levels { recipe.clouds.may_cover(at) or not is_cloud(made, at) })
     and (every swaps in made.key { braid.swap_count(swaps) >= 1 })
     and tangles(recipe.lines, made.key)
 }
@@ -81,6 +84,10 @@ pub spec fn spreads_clouds(made: Checked) -> Bool {
   }
 }
 
+pub spec fn hides_all(made: Checked, listed: LevelList) -> Bool {
+  every number in listed.numbers { is_cloud(made, number - 1) }
+}
+
 spec fn has_touching_clouds(made: Checked) -> Bool {
   any at in 0..made.key.size { is_cloud(made, at) and is_cloud(made, at + 1) }
 }
@@ -95,6 +102,11 @@ pub fn make(recipe: Recipe) -> Checked {
   claim result.puzzle.cloud_count() >= 1
   claim if recipe.clouds is :anywhere(_) { spreads_clouds(result) }
 
+  // A puzzle is short of clouds just when a listed level stayed visible.
+  claim if recipe.clouds is :on(listed) {
+    hides_all(result, listed) == (result.puzzle.cloud_count() == recipe.clouds.count())
+  }
+
   match recipe.clouds {
     :anywhere(_) => best_attempt(recipe)
     :on(listed) => {
@@ -104,16 +116,51 @@ pub fn make(recipe: Recipe) -> Checked {
   }
 }
 
+// Whichever levels are listed, and whether or not they fit, the braid is the one for a single
+// cloud.
+pub proof fn listing_keeps_the_braid(recipe: Recipe) {
+  require recipe.clouds is :on(_)
+  claim if make(recipe) returns made
+      and make(Recipe { ..recipe, clouds: :anywhere(1) }) returns single {
+    made.key == single.key
+  }
+}
+
 // Tries the levels from the top down. Even a listed one stays visible if hiding it would allow a
 // second answer.
 fn hide_listed(lines: LineCount, key: [Swaps], listed: LevelList) -> Checked {
+  require every swaps in key { braid.fits(swaps, lines) }
+  require every number in listed.numbers { number <= key.size }
+  claim result.key == key and result.puzzle.lines == lines
+  claim 1 <= result.puzzle.cloud_count() <= listed.numbers.size
+  claim hides_all(result, listed) == (result.puzzle.cloud_count() == listed.numbers.size)
+  claim every at in 0..key.size { listed.numbers.has(at + 1) or not is_cloud(result, at) }
+  claim every number in listed.numbers { not could_hide(result, number - 1) }
+
   var checked = Checked.new(lines, key)
-  for number in listed.numbers { checked.try_to_hide(number - 1) }
+  for tried, number in listed.numbers {
+    invariant min(tried, 1) <= checked.puzzle.cloud_count() <= tried
+    invariant (checked.puzzle.cloud_count() == tried)
+      == every done in listed.numbers[..tried] { is_cloud(checked, done - 1) }
+    invariant every at in 0..key.size {
+      listed.numbers[..tried].has(at + 1) or not is_cloud(checked, at)
+    }
+
+    invariant every done in listed.numbers[..tried] { not could_hide(checked, done - 1) }
+
+    spec before = checked
+    checked.try_to_hide(number - 1)
+    proof first_cloud_always_fits(before, number - 1)
+    prove keeps_clouds(before.puzzle, checked.puzzle)
+    prove every at in 0..key.size { could_hide(before, at) or not could_hide(checked, at) }
+  }
+
   checked
 }
 
 // Returns the first puzzle that has all the recipe's clouds, or else the one that came closest.
 fn best_attempt(recipe: Recipe) -> Checked {
+  require recipe.clouds is :anywhere(_)
   claim follows(result, recipe)
   claim has_all_clouds_that_fit(result, recipe)
   claim result.puzzle.cloud_count() >= 1
@@ -133,6 +180,7 @@ fn best_attempt(recipe: Recipe) -> Checked {
 // Tries each level of a new braid once, until there are enough clouds. More clouds never take an
 // answer away, so a level that had to stay visible needn't be tried again.
 fn attempt(recipe: Recipe, edit rng: Rng) -> Checked {
+  require recipe.clouds is :anywhere(_)
   claim follows(result, recipe)
   claim has_all_clouds_that_fit(result, recipe)
   claim result.puzzle.cloud_count() >= 1
