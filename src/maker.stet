@@ -146,6 +146,7 @@ fn hide_listed(lines: LineCount, key: [Swaps], listed: LevelList) -> Checked {
       listed.numbers[..tried].has(at + 1) or not is_cloud(checked, at)
     }
 
+    // More clouds never take an answer away, so one pass is enough.
     invariant every done in listed.numbers[..tried] { not could_hide(checked, done - 1) }
 
     spec before = checked
