@@ -4,6 +4,9 @@
 - What should `--hide` do when clouds on all the listed levels would allow a second answer? The ticket
   says to put them there, and rules 2 and 4 forbid it. The rules are kept: the braid stays the same,
   and some listed levels stay visible, as below. It could refuse such a puzzle instead.
+- Should a set with `--hide` still give up at the twentieth puzzle that's short of clouds? It does, since
+  it's "chosen as today", but each seed now has only one braid to try. At the default size, a set of 30
+  was completed from 14 of 20 starting seeds with `--hide 2,4`, 3 with `1,6`, and none with `3,4`.
 
 ## Rules that must always hold
 1. The key is right: its swaps add up to the stated number, and bring every line to its owner.

@@ -17,6 +17,7 @@ level. Both fit A4 or Letter paper.
 | `--lines N` | kites, from 3 to 8 | 5 |
 | `--levels N` | levels, from 2 to 16 | 6 |
 | `--clouds N` | levels to hide, from 1 up to all of them | 2 |
+| `--hide 2,4` | which levels to hide, in place of `--clouds` | chosen for you |
 | `--seed N` | repeats a puzzle or a set | random |
 | `--pupils N` | makes a set of 1 to 40 sheets | a single puzzle |
 | `--swaps N` | swaps that each sheet of a set hides, from clouds to clouds × (lines ÷ 2, rounded down) | the total that fills a set first |
@@ -32,6 +33,33 @@ from about five clouds up, nearly all of them hide the same pair of swaps.
 
 If you make sheets one at a time, give each its own seed, or leave the seed out. Sheets that differ
 only in `--clouds` often have the same braid, so the easier one shows what the harder one hides.
+
+## Choosing where the clouds go
+
+    $ tmp/braid --hide 4,2 --seed 7 --out tmp/sheets
+    Puzzle 5-6-h2.4-7 hides 3 swaps behind 2 clouds.
+    tmp/sheets/braid-5-6-h2.4-7-puzzle.svg
+    tmp/sheets/braid-5-6-h2.4-7-key.svg
+
+Levels are numbered from 1 at the top, as on the sheet. List each once, in any order, with no spaces.
+`--hide 1,6` teaches working from both ends, and `--hide 3,4` asks for two clouds that touch.
+
+**To remake a sheet,** give `--hide` the levels after the `h` in its code, with commas for the dots.
+This makes `7-12-h9.10.12-1`:
+
+    tmp/braid --lines 7 --levels 12 --hide 9,10,12 --seed 1
+
+**Even a listed level stays visible if hiding it would allow a second answer.** The levels are tried
+from the top, and the command names any that stayed visible. The code still lists them all. Try another
+seed, or add `--pupils 1` to search for a sheet that has them all. At the default size, both clouds fit
+on about 7 seeds in 10 with `--hide 1,6`, and about 4 in 10 with `--hide 3,4`.
+
+With `--pupils`, every sheet has all the listed levels hidden. The search still gives up at the
+twentieth puzzle that's short of clouds, so with two levels or more, **a set of thirty often can't be
+made.** Try another seed or other levels, or make smaller sets.
+
+The braid is the one that `--clouds 1` makes. So sheets that differ only in `--hide` always share it,
+and one can show what another hides.
 
 ## A set for a whole class
 
@@ -75,17 +103,19 @@ For every puzzle that the command makes, before it's drawn:
   is hidden unless that would allow a second answer, and no other level changes.
 - The puzzle has the lines and levels that were asked for, at least one cloud, and no more clouds than
   were asked for.
-- If it has fewer, hiding any other level as well would allow a second answer. Another braid, or
-  another choice of this one's levels, might still take more.
-- Clouds touch only if every level that could still be hidden is beside a cloud too. Another choice of
-  levels might have kept them apart.
+- If it has fewer, hiding any other level as well would allow a second answer, or with `--hide`, any
+  other listed level. Another braid, or another choice of this one's levels, might still take more.
+- Without `--hide`, clouds touch only if every level that could still be hidden is beside a cloud too.
+  Another choice of levels might have kept them apart.
+- With `--hide`, no cloud is on a level that wasn't listed, the braid is the one that `--clouds 1`
+  makes, and the order of the listed numbers makes no difference.
 - Every level has a swap, every line is in one, and at most one line ends below its own kite.
 
 And for every set that it makes:
 - It has exactly the sheets, lines, levels and clouds that were asked for, and one total of hidden
-  swaps, which is `--swaps` if that was given.
+  swaps, which is `--swaps` if that was given. With `--hide`, every sheet hides all the listed levels.
 - No two sheets share a braid, and no two in a row are solved by the same drawing.
-- Each sheet is the puzzle that the four numbers of its code make alone, so all of the above holds.
+- Each sheet is the puzzle that the four parts of its code make alone, so all of the above holds.
 
 The proofs start from the options' numbers, and stop at the puzzles and their keys in memory. They
 don't cover reading the options, drawing or saving. Nor do they say that a set is found, or that a run
@@ -109,7 +139,9 @@ ends, or never panics.
 - That a set prints one sheet to a page on A4 and Letter, with nothing cut off, and its list in at least
   10 point. A script prints three sets in Chromium, and is skipped where there's none. No other
   browser is tried.
-- That a printed code goes on making the same puzzle. src/printed_codes.txt pins 44 codes' braids.
+- That a printed code goes on making the same puzzle. src/printed_codes.txt pins 50 codes' braids.
+- That listed levels are tried from the top, which decides the ones that stay visible. It's compared
+  with the slow solver.
 - That a tangled braid is found for every size, that up to 300 are tried, and that the best is kept.
 - That no kill, power cut or failing disk leaves a puzzle without its key, or half a sheet, and that
   two runs can share a folder. These are simulated.
