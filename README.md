@@ -151,4 +151,5 @@ ends, or never panics.
 
 ## What's checked at run time
 - The options' ranges, that there are no more clouds than levels, and that `--swaps` has `--pupils`.
+- That `--hide` lists only levels that the puzzle has, once each, and comes without `--clouds`.
 - Any index or sum that the compiler couldn't prove safe. A bug there stops the command.
