@@ -95,31 +95,35 @@ take under a second. With seven or eight lines and five or more clouds, one can 
 
 ## What's proved
 For every puzzle that the command makes, before it's drawn:
-- The key has the stated number of hidden swaps, agrees with the visible levels, and gives the final
-  order.
+- The key has the stated number of hidden swaps, agrees with the visible levels, and brings every line
+  to its owner.
 - No other placement of that many swaps does, even one that leaves a cloud empty.
-- A swap exchanges two neighbors among the puzzle's lines, and a line is in at most one swap per level.
-- The search from both ends reports a second answer exactly when there is one. So a level that's tried
-  is hidden unless that would allow a second answer, and no other level changes.
+- A swap exchanges two neighboring lines, and a line is in at most one swap per level.
+- Every level has a swap, every line is in one, and at most one line ends below its own kite.
 - The puzzle has the lines and levels that were asked for, at least one cloud, and no more clouds than
   were asked for.
-- If it has fewer, hiding any other level as well would allow a second answer, or with `--hide`, any
-  other listed level. Another braid, or another choice of this one's levels, might still take more.
+- It has fewer clouds only if adding one would allow a second answer. With `--hide`, that means adding
+  one on a listed level.
 - Without `--hide`, clouds touch only if every level that could still be hidden is beside a cloud too.
-  Another choice of levels might have kept them apart.
 - With `--hide`, no cloud is on a level that wasn't listed, the braid is the one that `--clouds 1`
   makes, and the order of the listed numbers makes no difference.
-- Every level has a swap, every line is in one, and at most one line ends below its own kite.
 
-And for every set that it makes:
-- It has exactly the sheets, lines, levels and clouds that were asked for, and one total of hidden
-  swaps, which is `--swaps` if that was given. With `--hide`, every sheet hides all the listed levels.
-- No two sheets share a braid, and no two in a row are solved by the same drawing.
-- Each sheet is the puzzle that the four parts of its code make alone, so all of the above holds.
+The clouds needn't be on the best levels. Another choice might fit more of them, or keep them apart.
+With `--seed 1`, for example, `--hide 2,4,6` gets one cloud, though `--hide 4,6` gets two.
 
-The proofs start from the options' numbers, and stop at the puzzles and their keys in memory. They
-don't cover reading the options, drawing or saving. Nor do they say that a set is found, or that a run
-ends, or never panics.
+For every set that it makes:
+- It has exactly the sheets, lines, levels and clouds that were asked for. With `--hide`, every sheet
+  hides all the listed levels.
+- Every sheet hides the same number of swaps, which is `--swaps` if that was given.
+- No two sheets share a braid.
+- No two in a row are solved by the same drawing, though their answers may have the same letters.
+- Each sheet is the single puzzle that its lines, levels, clouds and seed make, so the rules for a puzzle
+  hold for it too.
+
+The proofs cover choosing the puzzles and their keys. The steps before that are only tested: reading the
+options, and counting the clouds that they ask for. So are the steps after it: drawing the sheets,
+writing their codes and the marking list, and saving. It isn't proved that a set is found, or that the
+command always finishes without crashing.
 
 ## What's only tested
 - That the pictures show the puzzle and its key. The tests read them back, and a script solves the
@@ -139,7 +143,8 @@ ends, or never panics.
 - That a set prints one sheet to a page on A4 and Letter, with nothing cut off, and its list in at least
   10 point. A script prints three sets in Chromium, and is skipped where there's none. No other
   browser is tried.
-- That a printed code goes on making the same puzzle. src/printed_codes.txt pins 50 codes' braids.
+- That a printed code remakes its sheet, in later versions too. src/printed_codes.txt pins 50 codes'
+  braids.
 - That listed levels are tried from the top, which decides the ones that stay visible. It's compared
   with the slow solver.
 - That a tangled braid is found for every size, that up to 300 are tried, and that the best is kept.
