@@ -29,3 +29,43 @@ None of these breaks a rule, but each could hurt a teacher. The worst is first.
    places, so a neighbor can't copy the drawing but can pass on the letters. Is that enough?
 6. **Nearby seeds give two classes the same work.** With `--pupils 30`, `--seed 1` and `--seed 2` share 29
    sheets. README.md says only that they "may share braids". Is that warning enough?
+
+## 2027-01-08, second review, at 083ac39: no bug found
+
+### What was tried
+This looked where the review above didn't.
+- All 810 choices of `--lines`, `--levels` and `--clouds`, with one seed each. A new solver counted the
+  answers from the SVG. Each had just one, and the key's lines, rings and letters agreed with it.
+- 126 requests for a set of 30, of which 93 were made, and each of those was remade from its name. So were
+  1500 puzzles with random seeds, from their codes.
+- 400 runs of a set of 40, each sent KILL, TERM, INT or HUP at a random moment. None left half a file under
+  its own name, or puzzles without keys. 82 left a hidden file, which the next run removed.
+- About 40 odd forms of `--out`, a deleted current folder, a pipe or a folder with a sheet's name, a limit on
+  file size, and closed output. Also oddly written numbers, and ones that overflow.
+- Keys in gray, and a puzzle with every level hidden. In Chromium, printing single SVG sheets, and a set of 40
+  with the browser's headers on, on A4, A5, Legal and landscape A4. The page counts were right.
+- Sixteen sets with four or more clouds and a chosen `--swaps`. The slowest gave up after 45 s
+  (`--lines 8 --levels 16 --clouds 6 --swaps 6 --pupils 1 --seed 0`).
+
+### For the owner to decide
+None of these breaks a rule either. They follow on from the six above, and the worst is first.
+
+7. **Sets with distant seeds share braids too.** README.md warns only of seeds "less than 2000 apart". With
+   `--pupils 30`, sheet 28 of `--seed 0` and sheet 25 of `--seed 52000` are the same puzzle, with the same
+   answer. Among 200 such sets, all at least 2000 apart, one pair in eight shared a braid. Giving single
+   sheets their own seeds doesn't prevent it either: 3 of 50 batches of 30 random ones repeated a braid.
+   Should README.md say so?
+8. **One lesson's sheet can show the next one's whole answer.** With `--seed 7`, `--hide 1,6` and `--hide 3,4`
+   each show all that the other hides. README.md warns of that, but not that changing `--levels` can do the
+   same, as with `--seed 4` and `--seed 4 --levels 8`. The longer sheet showed the shorter one's whole answer
+   on 54 of 200 seeds. Should the warning cover that too?
+9. **The advice for a set that's short of clouds can miss the cure.** `--hide 2,4 --pupils 10 --swaps 4 --seed 0`
+   says "try fewer --pupils, or fewer or other levels in --hide". It failed from 67 of 100 starting seeds, and
+   leaving out `--swaps` cured them all. `--lines 7 --levels 12 --hide 9,10,12 --pupils 1 --seed 24000` gives the
+   same advice, though there can't be fewer pupils, and seed 24038 works. Should it suggest those changes?
+10. **The code is very small on a long braid.** With `--lines 8 --levels 16 --hide 1,6 --seed 2`, it's 5.6 point,
+    and the pupil's instructions are 6.9. If a copier loses the dot, `h1.6` reads as `h16`, which makes another
+    puzzle and key. Should that text have a least size, as the marking list does?
+11. **A set with four lines and many clouds is mostly one answer.** In
+    `--lines 4 --levels 16 --clouds 7 --pupils 30 --seed 0`, 180 of the 210 clouds hide the same pair of swaps.
+    This was accepted before there were sets, and README.md warns of it. Is that enough for a class?
