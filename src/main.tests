@@ -539,3 +539,91 @@ test "a class gets the listed levels hidden, and each row's code remakes its she
     }
   })
 }
+
+test "a set with --hide is made however many puzzles are short of clouds" with scenarios {
+  (arguments, printed) = each(
+    (
+      "--hide 3,4 --pupils 30 --seed 0",
+      """
+        Set 5-6-h3.4-0-3-30 has 30 sheets, each hiding 3 swaps behind 2 clouds.
+        1. 5-6-h3.4-7 level 3: BD AE; level 4: BE
+        2. 5-6-h3.4-8 level 3: AE; level 4: BE AC
+        3. 5-6-h3.4-40 level 3: BC AD; level 4: BD
+        4. 5-6-h3.4-61 level 3: AE; level 4: CE AB
+        5. 5-6-h3.4-63 level 3: AC ED; level 4: AD
+        6. 5-6-h3.4-68 level 3: AC; level 4: BC AE
+        7. 5-6-h3.4-81 level 3: AE; level 4: DE AC
+        8. 5-6-h3.4-86 level 3: BA EC; level 4: BC
+        9. 5-6-h3.4-101 level 3: AE; level 4: CE AD
+        10. 5-6-h3.4-103 level 3: AD; level 4: CD AB
+        11. 5-6-h3.4-104 level 3: BC ED; level 4: BD
+        12. 5-6-h3.4-105 level 3: AE; level 4: DE AC
+        13. 5-6-h3.4-106 level 3: BE CD; level 4: BD
+        14. 5-6-h3.4-110 level 3: AD; level 4: BD AC
+        15. 5-6-h3.4-113 level 3: BE; level 4: AE BD
+        16. 5-6-h3.4-114 level 3: BA DE; level 4: BE
+        17. 5-6-h3.4-123 level 3: AD BE; level 4: AE
+        18. 5-6-h3.4-134 level 3: AB DE; level 4: AE
+        19. 5-6-h3.4-138 level 3: AC; level 4: BC AD
+        20. 5-6-h3.4-146 level 3: AE; level 4: CE AD
+        21. 5-6-h3.4-151 level 3: AD; level 4: BD AC
+        22. 5-6-h3.4-152 level 3: CE; level 4: AE CD
+        23. 5-6-h3.4-167 level 3: AE; level 4: BE AC
+        24. 5-6-h3.4-171 level 3: AD BE; level 4: AE
+        25. 5-6-h3.4-176 level 3: AE; level 4: BE AC
+        26. 5-6-h3.4-186 level 3: CE BD; level 4: CD
+        27. 5-6-h3.4-199 level 3: BC; level 4: DC BE
+        28. 5-6-h3.4-201 level 3: AC BE; level 4: AE
+        29. 5-6-h3.4-202 level 3: AE CD; level 4: AD
+        30. 5-6-h3.4-204 level 3: BD AE; level 4: BE
+        ./braid-set-5-6-h3.4-0-3-30-puzzles.html
+        ./braid-set-5-6-h3.4-0-3-30-keys.html
+        """,
+    ),
+    (
+      "--lines 7 --levels 12 --hide 9,10,12 --pupils 1 --seed 24000",
+      """
+        Set 7-12-h9.10.12-24000-5-1 has 1 sheet, each hiding 5 swaps behind 3 clouds.
+        1. 7-12-h9.10.12-24038 level 9: DF GE; level 10: AF DE; level 12: CE
+        ./braid-set-7-12-h9.10.12-24000-5-1-puzzles.html
+        ./braid-set-7-12-h9.10.12-24000-5-1-keys.html
+        """,
+    ),
+    (
+      "--hide 2,4 --pupils 10 --swaps 4 --seed 0",
+      """
+        Set 5-6-h2.4-0-4-10 has 10 sheets, each hiding 4 swaps behind 2 clouds.
+        1. 5-6-h2.4-4 level 2: AC BD; level 4: CD AE
+        2. 5-6-h2.4-10 level 2: AC DE; level 4: CB AE
+        3. 5-6-h2.4-11 level 2: AB CE; level 4: BA DC
+        4. 5-6-h2.4-24 level 2: AC ED; level 4: BA DE
+        5. 5-6-h2.4-27 level 2: AB CE; level 4: BD AE
+        6. 5-6-h2.4-37 level 2: BA DE; level 4: AC ED
+        7. 5-6-h2.4-61 level 2: AC BE; level 4: CE AB
+        8. 5-6-h2.4-62 level 2: BD CE; level 4: AE BC
+        9. 5-6-h2.4-73 level 2: AB CE; level 4: BE DC
+        10. 5-6-h2.4-81 level 2: AD CE; level 4: DE AC
+        ./braid-set-5-6-h2.4-0-4-10-puzzles.html
+        ./braid-set-5-6-h2.4-0-4-10-keys.html
+        """,
+    ),
+  )
+  with_tool(() => {
+    expect run_command(arguments) == CommandResult { stdout: "{printed}\n" }
+  })
+}
+
+test "a set with --hide gives up only after 2000 seeds, or after the largest" with scenarios {
+  (arguments, message) = each(
+    ("--lines 3 --hide 3,4 --pupils 30 --seed 0", "only 19 of 30 in 2000 seeds; "),
+    (
+      "--lines 3 --hide 1,3,5 --pupils 2 --seed 72057594037927836",
+      "only 0 of 2 up to the largest seed; try a lower --seed\n",
+    ),
+  )
+  with_tool(() => {
+    result = run_command(arguments)
+    expect result.exit_code == 1 and result.stdout == ""
+    expect result.stderr.starts_with("braid: the set reached {message}")
+  })
+}
