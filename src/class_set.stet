@@ -67,6 +67,13 @@ pub fn choose(start: Recipe, pupils: PupilCount, swaps: Int?) -> ClassSet {
   claim if succeeds { result.start == start and result.sheets.size == pupils }
   claim if succeeds { swaps is none or swaps == result.swaps }
 
+  // With listed levels, it gives up only once it has tried 2000 seeds, or all that there are.
+  claim if fails and start.clouds is :on(_) {
+    every seed in start.seed..start.seed + 2000 {
+      Size.of(seed) is none or maker.make(Recipe { ..start, seed }) called
+    }
+  }
+
   var by_total = Map<Int, ClassSet>(), longest = 0, short = 0
   for seed in start.seed..start.seed + max_seeds {
     invariant every total, set in by_total { set.start == start and set.swaps == total }

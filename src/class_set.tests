@@ -75,7 +75,7 @@ fn slow_set(start: Recipe, pupils: Int, total: Int) -> List<Int> {
   var seed = start.seed, short = 0
   while seeds.size < pupils
       and seed - start.seed < 2000
-      and short < 20
+      and (short < 20 or start.clouds is :on(_))
       and Size.of(seed) is not none {
     made = maker.make(Recipe { ..start, seed })
     var clouds = 0, hidden = List<(Int, Int)>()
