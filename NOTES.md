@@ -4,9 +4,6 @@
 - What should `--hide` do when clouds on all the listed levels would allow a second answer? The ticket
   says to put them there, and rules 2 and 4 forbid it. The rules are kept: the braid stays the same,
   and some listed levels stay visible, as below. It could refuse such a puzzle instead.
-- Should a set with `--hide` still give up at the twentieth puzzle that's short of clouds? It does, since
-  it's "chosen as today", but each seed now has only one braid to try. At the default size, a set of 30
-  was completed from 14 of 20 starting seeds with `--hide 2,4`, 3 with `1,6`, and none with `3,4`.
 
 ## Rules that must always hold
 1. The key is right: its swaps add up to the stated number, and bring every line to its owner.
@@ -54,8 +51,9 @@
   total, has the braid of a sheet in the set, or hides swaps at just the levels and places of the
   sheet before it.
 - Without `--swaps`, the total is the one whose set is complete at the lowest seed.
-- The search gives up after 2000 seeds, at the twentieth that's short of clouds, whatever those hide,
-  or after seed 2^56. It then saves nothing, makes no folder and prints no summary.
+- The search gives up after 2000 seeds, or after seed 2^56. Without `--hide`, it also gives up at the
+  twentieth puzzle that's short of clouds, whatever those hide. It then saves nothing, makes no folder
+  and prints no summary.
 - The error then says "only K of N", and what to change. K is the longest set of any total, or with
   `--swaps`, the set of that total.
 - Both files print one sheet to a page on A4 or Letter, with no blank page and nothing cut off. The

@@ -54,9 +54,8 @@ from the top, and the command names any that stayed visible. The code still list
 seed, or add `--pupils 1` to search for a sheet that has them all. At the default size, both clouds fit
 on about 7 seeds in 10 with `--hide 1,6`, and about 4 in 10 with `--hide 3,4`.
 
-With `--pupils`, every sheet has all the listed levels hidden. The search still gives up at the
-twentieth puzzle that's short of clouds, so with two levels or more, **a set of thirty often can't be
-made.** Try another seed or other levels, or make smaller sets.
+With `--pupils`, every sheet has all the listed levels hidden. Puzzles that are short of clouds are
+skipped, however many there are.
 
 The braid is the one that `--clouds 1` makes. So sheets that differ only in `--hide` always share it,
 and one can show what another hides.
@@ -89,9 +88,10 @@ its key as SVG, without the number and the line for a name:
 The set's name is its lines, levels, clouds, seed, swaps and pupils, and those remake all of it.
 
 A set is chosen from the puzzles of `--seed` and the seeds after it, so two sets whose seeds are less
-than 2000 apart may share braids. The command gives up after 2000 seeds, at the twentieth puzzle that's
-short of clouds, or after the largest seed. It then saves nothing, and says what to change. Most sets
-take under a second. With seven or eight lines and five or more clouds, one can take a minute or more.
+than 2000 apart may share braids. The command gives up after 2000 seeds, or after the largest seed.
+Without `--hide`, it also gives up at the twentieth puzzle that's short of clouds. It then saves nothing,
+and says what to change. Most sets take under a second. With seven or eight lines and five or more
+clouds, one can take a minute or more.
 
 ## What's proved
 For every puzzle that the command makes, before it's drawn:
@@ -119,6 +119,9 @@ For every set that it makes:
 - No two in a row are solved by the same drawing, though their answers may have the same letters.
 - Each sheet is the single puzzle that its lines, levels, clouds and seed make, so the rules for a puzzle
   hold for it too.
+
+With `--hide`, the search for a set gives up only once it has made the puzzles of 2000 seeds, or of all
+up to the largest. That it keeps every one that fits is only tested.
 
 The proofs cover choosing the puzzles and their keys. The steps before that are only tested: reading the
 options, and counting the clouds that they ask for. So are the steps after it: drawing the sheets,

@@ -4,8 +4,11 @@ import ./checked { Checked }
 import ./maker { Recipe, follows }
 import ./puzzle { Puzzle, solves }
 
-// The search gives up after this many seeds, or once this many were short of clouds.
+// The search gives up after this many seeds.
 pub const max_seeds = 2000
+
+// Without listed levels, it also gives up once this many were short of clouds, since each of those
+// has tried hundreds of braids. With them, a seed tries only one, which is often short.
 pub const max_short = 20
 
 // The most that --seed accepts. A code with a larger one couldn't remake its sheet.
@@ -83,7 +86,10 @@ pub fn choose(start: Recipe, pupils: PupilCount, swaps: Int?) -> ClassSet {
     made = maker.make(recipe)
     if made.puzzle.cloud_count() < start.clouds.count() {
       short += 1
-      if short == max_short { fail Incomplete { longest, pupils, limit: :short_of_clouds } }
+      if short == max_short and start.clouds is :anywhere(_) {
+        fail Incomplete { longest, pupils, limit: :short_of_clouds }
+      }
+
       continue
     }
 

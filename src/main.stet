@@ -117,7 +117,6 @@ fn explain(incomplete: Incomplete, options: Options) -> LogLine {
     :seeds_tried if options.swaps is not none => "in {class_set.max_seeds} seeds; try leaving out --swaps, or else fewer --pupils or more --lines or --levels"
     :seeds_tried =>
       "in {class_set.max_seeds} seeds; try fewer --pupils, or more --lines or --levels"
-    :short_of_clouds if options.hide is not none => "before {class_set.max_short} puzzles fell short of clouds; try fewer --pupils, or fewer or other levels in --hide"
     :short_of_clouds =>
       "before {class_set.max_short} puzzles fell short of clouds; try fewer --clouds"
     :last_seed => "up to the largest seed; try a lower --seed"

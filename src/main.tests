@@ -518,7 +518,7 @@ test "a set whose listed levels too often stay visible saves nothing, and says w
   with_tool(() => {
     expect run_command("--lines 3 --hide 1,3,5 --seed 0 --pupils 2 -o class") == CommandResult {
       exit_code: 1,
-      stderr: "braid: the set reached only 0 of 2 before 20 puzzles fell short of clouds; try fewer --pupils, or fewer or other levels in --hide\n",
+      stderr: "braid: the set reached only 0 of 2 in 2000 seeds; try fewer --pupils, or more --lines or --levels\n",
     }
 
     expect not io.exists("class")

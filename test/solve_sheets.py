@@ -135,5 +135,7 @@ check_set(8, 16, 3, 2**56 - 1999, 40)
 for listed in ([6, 1], [3, 4]):
     assert {check(5, 6, listed, seed) for seed in range(10)} == {0, 1}
     check_set(5, 6, listed, 0, 5)
+    check_set(5, 6, listed, 0, 40)
 check(8, 16, list(range(1, 17)), 2**56)
 check_set(8, 16, [16], 2**56 - 1999, 40)
+check_set(8, 16, [1, 8, 16], 2**56 - 1999, 40)
