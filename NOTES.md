@@ -13,8 +13,10 @@
 5. Neither a puzzle sheet nor a set's file of puzzles gives away anything that's behind a cloud, not
    even in its source. The code stays on the pupil's sheet, though it remakes the key.
 6. The pictures show the very puzzle that was checked.
-7. A printed code always makes the same braid with the same clouds, in later versions too.
-8. A set has exactly the sheets and clouds that were asked for, and one total of hidden swaps.
+7. A printed code, or a set's name, always makes the same braids with the same clouds, in later
+   versions too.
+8. A set has exactly the sheets and clouds that were asked for, and one total of hidden swaps. With
+   `--hide`, every sheet has all the listed levels hidden.
 9. No two sheets of a set share a braid, and no two in a row are solved by the same drawing.
 10. In a set, a sheet's key and its row both give its one answer, and its code alone remakes it.
 11. With `--hide`, no cloud is on a level that wasn't listed.

@@ -146,8 +146,8 @@ command always finishes without crashing.
 - That a set prints one sheet to a page on A4 and Letter, with nothing cut off, and its list in at least
   10 point. A script prints three sets in Chromium, and is skipped where there's none. No other
   browser is tried.
-- That a printed code remakes its sheet, in later versions too. src/printed_codes.txt pins 50 codes'
-  braids.
+- That a printed code remakes its sheet, and a name its set, in later versions too.
+  src/printed_codes.txt pins 50 codes' braids, and a test pins the seeds of seven sets.
 - That listed levels are tried from the top, which decides the ones that stay visible. It's compared
   with the slow solver.
 - That a tangled braid is found for every size, that up to 300 are tried, and that the best is kept.

@@ -75,6 +75,26 @@ test "a code that was printed earlier still makes the same puzzle" with scenario
   })
 }
 
+// An earlier version chose these seeds, so if one changes, mend the program and not the list.
+test "a set's name that was printed earlier still makes the same sheets" with scenarios {
+  (code, swaps, seeds) = each(
+    ("5-6-2-0", 2, "0 1 2 3 4 10 13 14 15 16 19 20 23 24 26 27 29 32 33 35 39 40 44 45 46 47 54"),
+    ("5-6-5-0", 9, "3 16 58 79 96 110 145 161"),
+    ("4-7-6-55", 11, "58 76"),
+    ("5-6-h3-0", 1, "0 1 5 6 8 11 15 19 20 21 22 23"),
+    ("5-6-h1.6-0", 3, "5 7 10 15 20 21 22 24 25 30"),
+    ("5-6-h3.4-0", 2, "1 12 19 21 26 28"),
+    ("7-12-h9.10.12-1", 7, "1 3"),
+  )
+  pupils = seeds.words().count()
+  with_tool(() => {
+    printed = run_command("{options_for(code)} --swaps {swaps} --pupils {pupils}").stdout
+    expect printed.starts_with("Set {code}-{swaps}-{pupils} has ")
+    expect printed.lines()[1..pupils + 1].map(row => "{row.words().list()[1]}")
+      == seeds.words().map(seed => "{code.cut_last('-').0}-{seed}")
+  })
+}
+
 test "a run replaces its own two sheets, and no others" with scenarios {
   sheet = each("puzzle", "key")
   (own, other) = ("braid-5-6-2-3-{sheet}.svg", "braid-5-6-2-4-{sheet}.svg")
