@@ -647,3 +647,24 @@ test "a set with --hide gives up only after 2000 seeds, or after the largest" wi
     expect result.stderr.starts_with("braid: the set reached {message}")
   })
 }
+
+test "an option that's given twice is refused, and nothing is saved" with scenarios {
+  (arguments, name) = each(
+    ("--hide 2 --hide 4 --seed 1", "--hide"),
+    ("--seed 2 --seed 2", "--seed"),
+    ("--lines 4 --seed 1 --lines=6", "--lines"),
+    ("--levels 6 --levels 6", "--levels"),
+    ("--clouds 1 --clouds 2", "--clouds"),
+    ("--pupils 2 --pupils 3", "--pupils"),
+    ("--pupils 2 --swaps 2 --swaps 3", "--swaps"),
+    ("-o one --out other", "--out"),
+    ("--out one -o one", "--out"),
+    ("-oone -o other", "--out"),
+  )
+  with_tool(() => {
+    before = io.list_names("/here")
+    expect run_command(arguments)
+      == CommandResult { exit_code: 2, stderr: "braid: {name} was given twice (see --help)\n" }
+    expect io.list_names("/here") == before
+  })
+}
