@@ -21,6 +21,7 @@
 10. In a set, a sheet's key and its row both give its one answer, and its code alone remakes it.
 11. With `--hide`, no cloud is on a level that wasn't listed.
 12. A code alone remakes its puzzle, whatever order the levels were typed in.
+13. No option that was typed is silently dropped for a later one.
 
 ## Other rules
 - There are 3 to 8 lines and 2 to 16 levels, so that a puzzle fits one page, with colors that can be

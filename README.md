@@ -23,6 +23,8 @@ level. Both fit A4 or Letter paper.
 | `--swaps N` | swaps that each sheet of a set hides, from clouds to clouds × (lines ÷ 2, rounded down) | the total that fills a set first |
 | `-o`, `--out FOLDER` | where to save | the current folder |
 
+An option that's given twice is refused, even with the same value, or as both `-o` and `--out`.
+
 The code at the foot of each page is its lines, levels, clouds and seed, so it can be made again.
 **That remakes the key too,** so a pupil who has the command can get the answer from their own sheet.
 
@@ -159,5 +161,6 @@ command always finishes without crashing.
 
 ## What's checked at run time
 - The options' ranges, that there are no more clouds than levels, and that `--swaps` has `--pupils`.
+- That no option is given twice.
 - That `--hide` lists only levels that the puzzle has, once each, and comes without `--clouds`.
 - Any index or sum that the compiler couldn't prove safe. A bug there stops the command.

@@ -126,7 +126,7 @@ fn explain(incomplete: Incomplete, options: Options) -> LogLine {
 }
 
 fn main() -> u8 {
-  options = cli.read<Options>("braid") catch e { return cli.report(e) }
+  options = cli.read<Options>("braid", reject_repeats: true) catch e { return cli.report(e) }
   run(options) catch e {
     return match e {
       Incomplete(incomplete) => io.report(1, "braid: {explain(incomplete, options)}")
