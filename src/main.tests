@@ -668,3 +668,32 @@ test "an option that's given twice is refused, and nothing is saved" with scenar
     expect io.list_names("/here") == before
   })
 }
+
+test "the advice for an incomplete set fits the options that were given" with scenarios {
+  (arguments, message) = each(
+    (
+      "--clouds 5 --swaps 9 --pupils 10 --seed 0",
+      "only 8 of 10 before 20 puzzles fell short of clouds; try leaving out --swaps, or else fewer --clouds",
+    ),
+    (
+      "--lines 8 --levels 2 --clouds 2 --swaps 2 --pupils 1 --seed 0",
+      "only 0 of 1 in 2000 seeds; try leaving out --swaps, or else more --levels",
+    ),
+    (
+      "--lines 4 --hide 3 --swaps 2 --pupils 2 --seed 0",
+      "only 1 of 2 in 2000 seeds; try leaving out --swaps, or else fewer --pupils, or other levels in --hide, or more --lines or --levels",
+    ),
+    (
+      "--lines 3 --hide 3,4 --pupils 30 --seed 0",
+      "only 19 of 30 in 2000 seeds; try fewer --pupils, or fewer or other levels in --hide, or more --lines or --levels",
+    ),
+    (
+      "--lines 3 --levels 16 --hide 1,3,5 --pupils 2 --seed 0",
+      "only 0 of 2 in 2000 seeds; try fewer or other levels in --hide, or more --lines",
+    ),
+  )
+  with_tool(() => {
+    expect run_command(arguments)
+      == CommandResult { exit_code: 1, stderr: "braid: the set reached {message}\n" }
+  })
+}
