@@ -697,3 +697,55 @@ test "the advice for an incomplete set fits the options that were given" with sc
       == CommandResult { exit_code: 1, stderr: "braid: the set reached {message}\n" }
   })
 }
+
+// Runs the test for each way that a search can end at this limit, on both sides of each range's
+// end.
+fn each_failure(limit: class_set.Limit) -> (Incomplete, Options) {
+  hide = if limit is :short_of_clouds { none } else { LevelList.read(each("", "2", "1,2")) }
+  (pupils, longest) = each((1, 0), (2, 0), (2, 1))
+  options = Options {
+    lines: each(3, 7, 8),
+    levels: each(2, 15, 16),
+    clouds: none,
+    hide,
+    seed: 0,
+    pupils,
+    swaps: each(none, some(asked_for(none, hide).count())),
+    out: none,
+  }
+
+  (Incomplete { longest, pupils, limit }, options)
+}
+
+test "the advice has each change that could help, and none that can't be made" {
+  (limit, reached) = each(
+    (class_set.Limit.seeds_tried, "in 2000 seeds"),
+    (class_set.Limit.short_of_clouds, "before 20 puzzles fell short of clouds"),
+  )
+  (incomplete, options) = each_failure(limit)
+  opening = "the set reached only {incomplete.longest} of {incomplete.pupils} {reached}; try "
+  message = explain(incomplete, options).unquoted()
+  expect message.starts_with(opening)
+
+  advice = message.trim_prefix(opening)
+  listed = options.hide?.numbers.size else 0
+  expect advice.starts_with("leaving out --swaps") == (options.swaps is not none)
+  expect advice.contains("other levels in --hide") == (listed >= 1)
+  expect advice.contains("fewer or other levels in --hide") == (listed >= 2)
+  expect advice.contains("fewer --clouds") == (limit is :short_of_clouds)
+  expect advice.contains("fewer --pupils") == (limit is :seeds_tried and incomplete.longest >= 1)
+
+  more = advice.cut_text("more ").1 else ""
+  expect more.contains("--lines") == (limit is :seeds_tried and options.lines < 8)
+  expect more.contains("--levels") == (limit is :seeds_tried and options.levels < 16)
+
+  // Leaving a change out leaves no word dangling.
+  expect not ["or", "else", "more"].any(word => advice.ends_with(" {word}"))
+  expect advice == advice.trim_chars(ascii_set(" ,")) and not advice.starts_with("or ")
+}
+
+test "at the largest seed, the only advice is a lower one" {
+  (incomplete, options) = each_failure(:last_seed)
+  expect explain(incomplete, options).unquoted()
+    == "the set reached only {incomplete.longest} of {incomplete.pupils} up to the largest seed; try a lower --seed"
+}
