@@ -59,5 +59,9 @@
   and prints no summary.
 - The error then says "only K of N", and what to change. K is the longest set of any total, or with
   `--swaps`, the set of that total.
+- After the largest seed, the only advice is a lower `--seed`. At the other two limits, it begins with
+  leaving out `--swaps`, if that was given. After twenty short puzzles, it then suggests fewer `--clouds`.
+- After 2000 seeds, it suggests fewer `--pupils` unless K is 0, fewer or other levels in any `--hide`
+  (just other, if one is listed), more `--lines` below 8, and more `--levels` below 16.
 - Both files print one sheet to a page on A4 or Letter, with no blank page and nothing cut off. The
   marking list is at least 10 point, and takes as many pages as it needs.

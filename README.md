@@ -92,8 +92,9 @@ The set's name is its lines, levels, clouds, seed, swaps and pupils, and those r
 A set is chosen from the puzzles of `--seed` and the seeds after it, so two sets whose seeds are less
 than 2000 apart may share braids. The command gives up after 2000 seeds, or after the largest seed.
 Without `--hide`, it also gives up at the twentieth puzzle that's short of clouds. It then saves nothing,
-and says what to change. Most sets take under a second. With seven or eight lines and five or more
-clouds, one can take a minute or more.
+and suggests what to change. **That advice is no promise of a set,** since the command hasn't tried it.
+Most sets take under a second. With seven or eight lines and five or more clouds, one can take a minute
+or more.
 
 ## What's proved
 For every puzzle that the command makes, before it's drawn:

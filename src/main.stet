@@ -2,6 +2,7 @@
 //       [--pupils N [--swaps N]] [--out FOLDER]
 import cli
 import io
+import system
 import ./booklets
 import ./braid { LineCount }
 import ./class_set { ClassSet, Incomplete, PupilCount }
@@ -113,16 +114,42 @@ fn save_set(set: ClassSet, folder: Path) {
 
 // Says how far the search for a set got, and what to change.
 fn explain(incomplete: Incomplete, options: Options) -> LogLine {
-  advice: LogLine = match incomplete.limit {
-    :seeds_tried if options.swaps is not none => "in {class_set.max_seeds} seeds; try leaving out --swaps, or else fewer --pupils or more --lines or --levels"
-    :seeds_tried =>
-      "in {class_set.max_seeds} seeds; try fewer --pupils, or more --lines or --levels"
-    :short_of_clouds =>
-      "before {class_set.max_short} puzzles fell short of clouds; try fewer --clouds"
+  ending = match incomplete.limit {
+    :seeds_tried => {
+      advice = advise(easier_sets(incomplete, options), options)
+      "in {class_set.max_seeds} seeds; {advice}"
+    }
+    :short_of_clouds => {
+      advice = advise(["fewer --clouds"], options)
+      "before {class_set.max_short} puzzles fell short of clouds; {advice}"
+    }
     :last_seed => "up to the largest seed; try a lower --seed"
   }
 
-  "the set reached only {incomplete.longest} of {incomplete.pupils} {advice}"
+  system.unquoted_line("the set reached only {incomplete.longest} of {incomplete.pupils} {ending}")
+}
+
+// Leaving out --swaps comes first, since that keeps the lesson as it was asked for.
+fn advise(changes: [Text], options: Options) -> Text {
+  if options.swaps is none { return "try {changes.join(", or ")}" }
+  if changes.is_empty() { return "try leaving out --swaps" }
+  "try leaving out --swaps, or else {changes.join(", or ")}"
+}
+
+// The changes that might help a set that ran out of seeds, apart from those that can't be made.
+// Without --hide or --swaps, such a set has at least one sheet, so there's always some advice.
+fn easier_sets(incomplete: Incomplete, options: Options) -> List<Text> {
+  var changes = List<Text>(), can_grow = List<Text>()
+  if incomplete.longest > 0 { changes.push("fewer --pupils") }
+  if options.hide is some(listed) {
+    which = if listed.numbers.size > 1 { "fewer or other" } else { "other" }
+    changes.push("{which} levels in --hide")
+  }
+
+  if options.lines < braid.max_lines { can_grow.push("--lines") }
+  if options.levels < maker.max_levels { can_grow.push("--levels") }
+  if not can_grow.is_empty() { changes.push("more {can_grow.join(" or ")}") }
+  changes
 }
 
 fn main() -> u8 {

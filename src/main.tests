@@ -340,7 +340,7 @@ test "a set that can't be completed saves nothing, and says what to change" with
     ),
     (
       "--lines 8 --levels 3 --seed 0 --pupils 1 --swaps 8",
-      "only 0 of 1 in 2000 seeds; try leaving out --swaps, or else fewer --pupils or more --lines or --levels",
+      "only 0 of 1 in 2000 seeds; try leaving out --swaps, or else more --levels",
     ),
     (
       "--lines 3 --levels 6 --clouds 3 --seed 0 --pupils 2",
@@ -538,7 +538,7 @@ test "a set whose listed levels too often stay visible saves nothing, and says w
   with_tool(() => {
     expect run_command("--lines 3 --hide 1,3,5 --seed 0 --pupils 2 -o class") == CommandResult {
       exit_code: 1,
-      stderr: "braid: the set reached only 0 of 2 in 2000 seeds; try fewer --pupils, or more --lines or --levels\n",
+      stderr: "braid: the set reached only 0 of 2 in 2000 seeds; try fewer or other levels in --hide, or more --lines or --levels\n",
     }
 
     expect not io.exists("class")

@@ -6,7 +6,7 @@ import ./level_list { LevelList }
 import ./puzzle { order_above }
 
 // With more levels than this, a cloud would be printed too small to draw in.
-const max_levels = 16
+pub const max_levels = 16
 
 // How many braids to try before settling for fewer clouds.
 const max_attempts = 300
