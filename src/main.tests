@@ -2,7 +2,7 @@
 import file_details
 import system
 import server/scenarios { CommandResult, read_file, run_command, write_file }
-import ./reading { Sheet, read_sheet }
+import ./reading { Sheet, printed_labels, read_sheet }
 
 fn with_tool(scene: fn()) {
   scenarios.run(main, autostart: false, files: [("taken", "")], scene)
@@ -748,4 +748,15 @@ test "at the largest seed, the only advice is a lower one" {
   (incomplete, options) = each_failure(:last_seed)
   expect explain(incomplete, options).unquoted()
     == "the set reached only {incomplete.longest} of {incomplete.pupils} up to the largest seed; try a lower --seed"
+}
+
+test "on a long braid, the code and the instructions are at least 8 point" with scenarios {
+  opening = each("Puzzle 8-16-h1.6-2", "Draw what", "In a swap")
+  with_tool(() => {
+    expect run_command("--lines 8 --levels 16 --hide 1,6 --seed 2").exit_code == 0
+    labels = printed_labels(read_saved("braid-8-16-h1.6-2-puzzle.svg"))
+    (_, points) =
+      labels.first_where(((words, _)) => words.starts_with(opening)) else panic("it isn't there")
+    expect points >= 8.0
+  })
 }
