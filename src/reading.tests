@@ -61,15 +61,18 @@ pub fn numbers(piece: Str, name: Str) -> List<Int> {
   attribute(piece, name).split_in(ascii_set(" ()MLCHaZ")).filter_map(word => word.to_int())
 }
 
-// The size in points at which each label is printed, with its words. The drawing is scaled to fit
-// the page, and only a label's position is changed by the group that it's in.
+// Each label's words, and the size in points at which they're printed.
 pub fn printed_labels(svg: Str) -> List<(Text, F64)> {
-  [_, _, width, height] = numbers(svg, "viewBox") else panic("a viewBox has four numbers")
-  mm_per_unit = min(page_mm(svg, "width") / F64(width), page_mm(svg, "height") / F64(height))
   pieces(svg, "<text").map(label => {
     words = label.cut_text("</text>").0.cut('>').1 else panic("a label has no words")
-    ("{words}", F64(numbers(label, "font-size")[0]) * mm_per_unit * 72.0 / 25.4)
+    ("{words}", F64(numbers(label, "font-size")[0]) * mm_per_unit(svg) * 72.0 / 25.4)
   })
+}
+
+// The whole drawing is scaled to fit its page.
+pub fn mm_per_unit(svg: Str) -> F64 {
+  [_, _, width, height] = numbers(svg, "viewBox") else panic("a viewBox has four numbers")
+  min(page_mm(svg, "width") / F64(width), page_mm(svg, "height") / F64(height))
 }
 
 fn page_mm(svg: Str, side: Str) -> F64 {

@@ -1,7 +1,7 @@
 import ./braid { LineCount }
 import ./maker { LevelCount, Recipe, make }
 import ./puzzle { hide }
-import ./reading { Strand, attribute, letter, numbers, pieces, read_sheet }
+import ./reading { Strand, attribute, letter, numbers, pieces, printed_labels, read_sheet }
 
 const letters = "ABCDEFGH"
 
@@ -194,4 +194,31 @@ test "the code is at the foot of both sheets" {
     (y, size) = (numbers(code, "y")[0], numbers(code, "font-size")[0])
     expect names_y < y - size and y < numbers(svg, "viewBox")[3]
   }
+}
+
+test "at every size, the heading's lines and the code print at 8 point or more" {
+  made = each_size()
+  for svg in [puzzle_svg(made.puzzle, "code"), key_svg(made, "code")] {
+    // The heading is all that's written before the sky is drawn.
+    heading = printed_labels(svg.cut_text("fill=\"{art.sky}\"").0)
+    code = printed_labels(svg).filter(((words, _)) => words == "Puzzle code")
+    expect heading.size == 4 and code.size == 1
+    for (_, points) in heading + code { expect points >= 8.0 }
+  }
+}
+
+// The sizes are in millimeters, as the version before the larger text printed them.
+test "no cloud is printed smaller than it was" {
+  (lines, levels, width, height) = each(
+    (3, 2, 67.0, 28.5),
+    (5, 6, 114.4, 16.1),
+    (6, 10, 108.9, 9.5),
+    (7, 13, 95.2, 8.1),
+    (3, 16, 41.0, 7.0),
+    (8, 16, 84.1, 7.0),
+  )
+  svg = puzzle_svg(make(Recipe { lines, levels, clouds: :anywhere(1), seed: 0 }).puzzle, "code")
+  cloud = read_sheet(svg).clouds[0]
+  expect F64(cloud.right - cloud.left) * reading.mm_per_unit(svg) >= width
+  expect F64(cloud.bottom - cloud.top) * reading.mm_per_unit(svg) >= height
 }

@@ -1,5 +1,6 @@
 #!/usr/bin/env python3
-"""Has Chromium lay out the built program's sheets of every size, and checks that they fit the paper.
+"""Has Chromium lay out the built program's sheets of every size, and checks that they fit the paper
+and that nothing overlaps the heading or the code.
 
 A browser is used because the reach of curves, tilted kites and text can't be read from the source.
 """
@@ -56,6 +57,10 @@ def is_inside(inner, outer):
     return all(outer[side] <= inner[side] + 0.01 and inner[side + 2] <= outer[side + 2] + 0.01 for side in (0, 1))
 
 
+def overlap(one, other):
+    return all(one[side] < other[side + 2] and other[side] < one[side + 2] for side in (0, 1))
+
+
 browser = shutil.which("chromium") or shutil.which("chromium-browser") or shutil.which("google-chrome")
 if not browser:
     Path(os.environ["SKIP_FILE"]).write_text("Chromium isn't installed")
@@ -78,3 +83,10 @@ for file, sheet in zip(files, sheets):
     assert sheet["shapes"], file
     for source, *box in sheet["shapes"]:
         assert is_inside(box, sheet["view"]), f"{file} has this off the page, at {box}: {source}"
+
+    # The first shape is the white background. The heading's four lines come next, and the code last.
+    _, *shapes = sheet["shapes"]
+    for text in [*shapes[:4], shapes[-1]]:
+        assert text[0].startswith("<text"), f"{file} has this in place of its heading or code: {text[0]}"
+        for other in shapes:
+            assert other is text or not overlap(text[1:], other[1:]), f"{file}: {text[0]} overlaps {other[0]}"

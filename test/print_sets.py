@@ -1,5 +1,5 @@
 #!/usr/bin/env python3
-"""Has Chromium print the built program's sets to PDF, and reads back what's on each page.
+"""Has Chromium print the built program's sets and single sheets to PDF, and reads back what's on each page.
 
 measure_sheets.py checks that a drawing stays inside its picture, so this only looks at the picture's edges.
 """
@@ -17,8 +17,9 @@ PAPERS = {"A4": (210, 297), "Letter": (215.9, 279.4)}
 MARGIN = 10
 POINT = 25.4 / 72
 
-# `text` has no spaces, since a line break takes the place of one. `places` has the corners of the
-# picture, and the start of each piece of text. Heights are measured up from the foot of the paper.
+# `text` has no spaces, since a line break takes the place of one, and `font_sizes` has the size in points
+# of each of its characters. `places` has the corners of the picture, and the start of each piece of text.
+# Heights are measured up from the foot of the paper.
 Page = namedtuple("Page", "size text font_sizes places picture_tops ruled_lines")
 
 
@@ -30,8 +31,9 @@ def make_set(options):
 
 def print_to_pdf(file, settings):
     # The added rule stands in for what's chosen in the print dialog.
-    page = Path("printed.html").absolute()
-    page.write_text(Path(file).read_text().replace("</head>", f"<style>@page {{ {settings} }}</style></head>"))
+    page = Path("printed").with_suffix(Path(file).suffix).absolute()
+    end = "</head>" if page.suffix == ".html" else "</svg>"
+    page.write_text(Path(file).read_text().replace(end, f"<style>@page {{ {settings} }}</style>{end}"))
     # Chromium's sandbox can't start as root, and it only opens the page above.
     flags = "--headless --no-sandbox --disable-background-networking --user-data-dir=profile"
     flags += " --no-pdf-header-footer --print-to-pdf=printed.pdf"
@@ -83,18 +85,19 @@ def read_page(size, fonts, commands):
             A, B, C, D, _, _ = transforms[-1]
             transforms[-1] = (a * A + b * C, a * B + b * D, c * A + d * C, c * B + d * D, *on_paper(e, f))
         elif command == "Tf":
-            font = fonts[values[0]]
-            font_sizes.append(float(values[1]) * transforms[-1][0])
+            font, font_size = fonts[values[0]], float(values[1]) * transforms[-1][0]
         elif command == "Tm":
             places.append(on_paper(float(values[4]), float(values[5])))
         elif command == "Tj":
-            text += "".join(font[glyph] for glyph in re.findall(r"\w{4}", values[-1]))
+            written = unspaced("".join(font[glyph] for glyph in re.findall(r"\w{4}", values[-1])))
+            text += written
+            font_sizes += [font_size] * len(written)
         elif command == "re" and values[:3] == ["0", "0", "760"]:  # A picture's white background.
             places += [on_paper(0, 0), on_paper(760, float(values[3]))]
             picture_tops.append(on_paper(0, 0)[1] * POINT)
         elif command == "re" and values[3] == "1":
             ruled_lines.append(on_paper(0, float(values[1]) + 1)[1] * POINT)
-    return Page(size, unspaced(text), font_sizes, [(x * POINT, y * POINT) for x, y in places], picture_tops, ruled_lines)
+    return Page(size, text, font_sizes, [(x * POINT, y * POINT) for x, y in places], picture_tops, ruled_lines)
 
 
 def unspaced(text):
@@ -102,7 +105,9 @@ def unspaced(text):
 
 
 def print_pages(file, paper, margin):
-    settings = f"size: {paper}" + (f"; margin: {margin}mm" if margin != MARGIN else "")
+    # A set has its own margins, but a single sheet gets the print dialog's.
+    has_margin = margin == MARGIN and file.endswith(".html")
+    settings = f"size: {paper}" + ("" if has_margin else f"; margin: {margin}mm")
     pages = list(read_pdf(print_to_pdf(file, settings)))
     for number, page in enumerate(pages, 1):
         for axis, length in enumerate(PAPERS[paper]):
@@ -111,6 +116,22 @@ def print_pages(file, paper, margin):
             is_inside = all(margin - 0.5 < place[axis] < length - margin + 0.5 for place in page.places)
             assert is_inside, f"{file}: page {number} runs into the margin of {paper}"
     return pages
+
+
+def check_legible(page, where):
+    """A page begins with its heading, and ends with its code."""
+    heading, code = re.fullmatch(r"(.*?(?:eachlevel|sofar)\.).*(Puzzle.*)", page.text).groups()
+    smallest = min(page.font_sizes[: len(heading)] + page.font_sizes[-len(code) :])
+    assert smallest >= 8, f"{where}: the heading or the code is {smallest:.1f} point"
+
+
+def check_single(options, paper):
+    printed = subprocess.check_output([os.environ["PROGRAM"], *options.split()], text=True)
+    summary, *files = printed.splitlines()
+    for file in files:
+        [page] = print_pages(file, paper, MARGIN)
+        assert page.text.endswith(f"Puzzle{summary.split()[1]}"), f"{file} on {paper}"
+        check_legible(page, f"{file} on {paper}")
 
 
 def check(options, paper, margin=MARGIN):
@@ -126,6 +147,8 @@ def check(options, paper, margin=MARGIN):
         assert key.text.startswith(unspaced(f"Sheet {number} Missing Twists in the Braid: Key")), where
         for page in (puzzle, key):
             assert len(page.picture_tops) == 1 and page.text.endswith(f"Puzzle{row.split()[1]}"), where
+            if margin == MARGIN:
+                check_legible(page, where)
         [name_line] = puzzle.ruled_lines
         assert name_line > puzzle.picture_tops[0] + 0.5, f"{where}: the picture touches the line for the name"
         assert any(unspaced(row) in page.text for page in marking), f"{where}: row {number} is split"
@@ -147,3 +170,4 @@ for paper in PAPERS:
     assert check(f"--lines 4 --levels 16 --clouds 7 --seed {long_seed} --pupils 40", paper) > 1
     assert check(f"--lines 8 --levels 16 --clouds 5 --seed {long_seed} --pupils 2", paper, margin=25) == 1
     assert check(f"--lines 8 --levels 16 --hide 12,14,16 --seed {long_seed} --pupils 2", paper) == 1
+    check_single(f"--lines 8 --levels 16 --hide {','.join(map(str, range(1, 17)))} --seed {2**56}", paper)
