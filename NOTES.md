@@ -27,6 +27,8 @@
 - There are 3 to 8 lines and 2 to 16 levels, so that a puzzle fits one page, with colors that can be
   told apart and clouds that are large enough to draw in.
 - Every level has a swap, every line is in one, and at most one line ends below its own kite.
+- The code and every line of the heading print at 8 point or more, on puzzles and keys, alone or in a set,
+  on A4 or Letter with margins of 10 mm. Nothing overlaps them or is cut off, even with the longest code.
 - No cloud is empty. The solver isn't told that, so a rival answer counts even if it leaves one empty.
 - Up to 300 braids are tried for the number in `--clouds`, and the best one is kept. So a single
   puzzle may get fewer clouds, and the command then says so.

@@ -10,7 +10,8 @@ solver draws them in so that every line reaches its owner. There's exactly one w
 
 A puzzle is two SVG pages, such as `braid-7-9-3-42-puzzle.svg` and `braid-7-9-3-42-key.svg`. The
 key shows each line in its kite's color, rings the hidden swaps, and spells out the row after each
-level. Both fit A4 or Letter paper.
+level. Both fit A4 or Letter paper with margins of 10 mm, where the heading and the code are at least
+8 point. Wider margins may shrink them.
 
 | Option | | Default |
 |-|-|-|
@@ -138,8 +139,11 @@ command always finishes without crashing.
   where the puzzle's are, the line that moves right passes over the other, and the code is at the foot.
 - That a picture viewer shows which line passes over, and keeps the key's yellow inside its rings. A
   script paints every size with librsvg, and is skipped where there's no librsvg.
-- That the whole drawing lies inside a page that fits A4 and Letter with margins of 10 mm. A script
-  measures every size in Chromium, with that machine's fonts, and is skipped where there's no Chromium.
+- That the whole drawing lies inside a page that fits A4 and Letter with margins of 10 mm, and that
+  nothing overlaps the heading or the code. A script measures every size in Chromium, with that machine's
+  fonts, and is skipped where there's no Chromium.
+- That the heading and the code are at least 8 point. That's worked out from the SVG for every size, and
+  read back from Chromium's print of three sets and of the sheets with the longest code.
 - That the puzzle sheet gives nothing away. The code that draws it is also never given the key.
 - Which puzzles join a set, which total is chosen, and when the search gives up. It's compared with a
   slow chooser, and tried on both sides of each limit.
@@ -147,7 +151,7 @@ command always finishes without crashing.
   puzzles' file depends on the answers.
 - That each row of the marking list gives its sheet's answer. A script solves whole sets from the SVG.
 - That a set prints one sheet to a page on A4 and Letter, with nothing cut off, and its list in at least
-  10 point. A script prints three sets in Chromium, and is skipped where there's none. No other
+  10 point. A script prints four sets in Chromium, and is skipped where there's none. No other
   browser is tried.
 - That a printed code remakes its sheet, and a name its set, in later versions too.
   src/printed_codes.txt pins 50 codes' braids, and a test pins the seeds of seven sets.

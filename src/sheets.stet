@@ -9,6 +9,12 @@ const page_width = 760
 const sky_top = 150
 const braid_top = 280
 
+// The page's height on paper, which a taller drawing is scaled down to.
+const page_height_mm = 250
+
+// A copier can lose the dots of a code in smaller print than this.
+const min_points = 8
+
 // The length of line between the braid and a kite or an owner, which keeps them clear of clouds.
 const tether = 26
 
@@ -164,27 +170,33 @@ fn page(puzzle: Puzzle, heading: Heading, code: Str, braid_parts: [Html]) -> Htm
   height = ground + 72
   center = page_width / 2
   """
-    <svg xmlns="http://www.w3.org/2000/svg" width="190mm" height="250mm" viewBox="0 0 {page_width} {height}" font-family="Helvetica, Arial, sans-serif" text-anchor="middle" stroke-linecap="round" stroke-linejoin="round">
+    <svg xmlns="http://www.w3.org/2000/svg" width="190mm" height="{page_height_mm}mm" viewBox="0 0 {page_width} {height}" font-family="Helvetica, Arial, sans-serif" text-anchor="middle" stroke-linecap="round" stroke-linejoin="round">
     <title>{heading.title}</title>
     <rect width="{page_width}" height="{height}" fill="{art.white}"/>
-    {heading_text(heading)}
+    {heading_text(heading, height)}
     <rect y="{sky_top}" width="{page_width}" height="{ground - sky_top}" rx="18" fill="{art.sky}"/>
     <path d="M0 {ground - 20}q190 -26 380 -8t380 -8v62q0 18 -18 18h-724q-18 0 -18 -18z" fill="#c4e6ad"/>
     {level_marks(grid)}
     {kites_and_owners(puzzle, grid)}
     {braid_parts}
-    <text x="{center}" y="{height - 8}" font-size="13" fill="{ink}">Puzzle {code}</text>
+    <text x="{center}" y="{height - 8}" font-size="{legible(13, height)}" fill="{ink}">Puzzle {code}</text>
     </svg>
     """
 }
 
-fn heading_text(heading: Heading) -> Html {
+// Raises a font size as far as it needs, to be printed large enough in a drawing of this height.
+fn legible(size: Int, height: Int) -> Int {
+  // There are 720 points in 254 mm.
+  max(size, (min_points * 254 * height).ceil_div(720 * page_height_mm))
+}
+
+fn heading_text(heading: Heading, height: Int) -> Html {
   x = page_width / 2
   var drawn = art.label(Point { x, y: 42 }, 32, ink, heading.title)
   drawn.add(art.label(Point { x, y: 79 }, 22, "#b3261e", heading.lead))
   for row, words in heading.details {
     drawn.add("""
-      <text x="{x}" y="{108 + row * 22}" font-size="16" fill="{ink}">{words}</text>
+      <text x="{x}" y="{108 + row * 22}" font-size="{legible(16, height)}" fill="{ink}">{words}</text>
       """)
   }
 
