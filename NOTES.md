@@ -32,8 +32,6 @@
 - No cloud is empty. The solver isn't told that, so a rival answer counts even if it leaves one empty.
 - Up to 300 braids are tried for the number in `--clouds`, and the best one is kept. So a single
   puzzle may get fewer clouds, and the command then says so.
-- Codes that differ only in clouds may share a braid, and four lines may take many clouds that nearly
-  all hide the same swaps. README.md warns of both, and that a sheet's code remakes its key.
 - Without `--hide`, levels that aren't beside a cloud are tried first, so clouds touch only when those
   run out.
 - The line that moves right always passes over the other. Over and under don't matter to an answer.

@@ -34,9 +34,6 @@ allow a second answer, so a puzzle may get fewer clouds than you asked for, and 
 so. Expect two at most with three lines, and about five with more. Four lines can take more still, but
 from about five clouds up, nearly all of them hide the same pair of swaps.
 
-If you make sheets one at a time, give each its own seed, or leave the seed out. Sheets that differ
-only in `--clouds` often have the same braid, so the easier one shows what the harder one hides.
-
 ## Choosing where the clouds go
 
     $ tmp/braid --hide 4,2 --seed 7 --out tmp/sheets
@@ -60,8 +57,7 @@ on about 7 seeds in 10 with `--hide 1,6`, and about 4 in 10 with `--hide 3,4`.
 With `--pupils`, every sheet has all the listed levels hidden. Puzzles that are short of clouds are
 skipped, however many there are.
 
-The braid is the one that `--clouds 1` makes. So sheets that differ only in `--hide` always share it,
-and one can show what another hides.
+The braid is the one that `--clouds 1` makes, so sheets that differ only in `--hide` always share it.
 
 ## A set for a whole class
 
@@ -90,12 +86,24 @@ its key as SVG, without the number and the line for a name:
 
 The set's name is its lines, levels, clouds, seed, swaps and pupils, and those remake all of it.
 
-A set is chosen from the puzzles of `--seed` and the seeds after it, so two sets whose seeds are less
-than 2000 apart may share braids. The command gives up after 2000 seeds, or after the largest seed.
-Without `--hide`, it also gives up at the twentieth puzzle that's short of clouds. It then saves nothing,
-and suggests what to change. **That advice is no promise of a set,** since the command hasn't tried it.
-Most sets take under a second. With seven or eight lines and five or more clouds, one can take a minute
-or more.
+A set is chosen from the puzzles of `--seed` and the seeds after it. The command gives up after 2000
+seeds, or after the largest seed. Without `--hide`, it also gives up at the twentieth puzzle that's short
+of clouds. It then saves nothing, and suggests what to change. **That advice is no promise of a set,**
+since the command hasn't tried it. Most sets take under a second. With seven or eight lines and five or
+more clouds, one can take a minute or more.
+
+## When puzzles repeat
+**Only the sheets within one set are sure to have different braids.** Any other two may be the same
+puzzle, however far apart their seeds are. With `--pupils 30`, sheet 28 of `--seed 0` is sheet 25 of
+`--seed 52000`.
+
+**Sets from nearby seeds share most of their sheets.** With `--pupils 30`, seeds 1 and 2 share 29 of 30.
+
+**Sheets with one seed can show each other's answers,** whether they differ in `--clouds`, `--hide` or
+`--levels`. For example, `--seed 4 --levels 8` shows the whole answer of `--seed 4`.
+
+So give each lesson its own seed, far from the others, or leave the seed out. That makes repeats rarer,
+but doesn't rule them out.
 
 ## What's proved
 For every puzzle that the command makes, before it's drawn:

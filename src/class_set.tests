@@ -143,3 +143,17 @@ fn expect_choice(start: Recipe, pupils: PupilCount, swaps: Int?, seeds: [Int]) {
 
   expect seeds.size == pupils and set.seeds() == seeds
 }
+
+test "the repeats that README.md warns of are real" {
+  (first, distant) =
+    (choose(recipe(5, 6, 2, 0), 30, none), choose(recipe(5, 6, 2, 52000), 30, none))
+  expect first.sheets[27].made.puzzle == distant.sheets[24].made.puzzle
+
+  (one, next) = (choose(recipe(5, 6, 2, 1), 30, none), choose(recipe(5, 6, 2, 2), 30, none))
+  expect one.seeds().count(seed => next.seeds().has(seed)) == 29
+
+  (short, long) = (maker.make(recipe(5, 6, 2, 4)), maker.make(recipe(5, 8, 2, 4)))
+  for at, level in short.puzzle.levels {
+    if level is :cloud { expect long.puzzle.levels[at] == :visible(short.key[at]) }
+  }
+}
