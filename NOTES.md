@@ -1,9 +1,8 @@
 # Notes
 
 ## Open questions
-- What should `--hide` do when clouds on all the listed levels would allow a second answer? The ticket
-  says to put them there, and rules 2 and 4 forbid it. The rules are kept: the braid stays the same,
-  and some listed levels stay visible, as below. It could refuse such a puzzle instead.
+- Should the smaller labels on a long braid have a least size too? Only the code and the heading do. At
+  16 levels, the key's letters print at 6.1 point, the levels' numbers at 6.9, and the owners' names at 7.4.
 
 ## Rules that must always hold
 1. The key is right: its swaps add up to the stated number, and bring every line to its owner.
@@ -45,14 +44,16 @@
 ### Listed levels
 - `--hide` tries its levels from the top down. One stays visible if hiding it as well as the clouds
   above it would allow a second answer. No other braid is tried.
-- The command then names the levels that stayed visible, and the code still has all that were listed.
-  For a set, such a puzzle is short of clouds.
+- A single puzzle is then still saved. The command names the levels that stayed visible, and the code
+  still has all that were listed. For a set, such a puzzle is short of clouds.
 - A level is read like any other option's number, so `02` and `+2` are 2, and a space is refused.
 
 ### Sets
 - Seeds are tried upward by one. A puzzle joins the set unless it's short of clouds, hides another
   total, has the braid of a sheet in the set, or hides swaps at just the levels and places of the
   sheet before it.
+- Neighbors may have the same letters in their answers, and a set with four lines may mostly hide the
+  same swaps.
 - Without `--swaps`, the total is the one whose set is complete at the lowest seed.
 - The search gives up after 2000 seeds, or after seed 2^56. Without `--hide`, it also gives up at the
   twentieth puzzle that's short of clouds, whatever those hide. It then saves nothing, makes no folder
