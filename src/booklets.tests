@@ -1,9 +1,8 @@
-import ./maker { Recipe }
 import ./reading { pieces }
+import ./samples { recipe_for }
+import ./maker
 
-fn three_sheets(seed: Int) -> ClassSet {
-  class_set.choose(Recipe { lines: 5, levels: 6, clouds: :anywhere(2), seed }, 3, 3)
-}
+fn three_sheets(seed: Int) -> ClassSet { class_set.choose(recipe_for(5, 6, 2, seed), 3, 3) }
 
 test "each page has its number, and just the picture that its code makes alone" (seed: u32) {
   set = three_sheets(seed)
@@ -13,7 +12,7 @@ test "each page has its number, and just the picture that its code makes alone" 
   for at in 0..3 {
     code = pieces(puzzles[at], ">Puzzle ")[0].cut('<').0
     own_seed = code.trim_prefix("5-6-2-").to_int() else panic("{code} isn't of this size")
-    made = maker.make(Recipe { lines: 5, levels: 6, clouds: :anywhere(2), seed: own_seed })
+    made = maker.make(recipe_for(5, 6, 2, own_seed))
     expect pictures(puzzles[at]) == [sheets.puzzle_svg(made.puzzle, code)]
     expect pictures(keys[at]) == [sheets.key_svg(made, code)]
     expect puzzles[at].contains(">Sheet {at + 1}<") and keys[at].contains(">Sheet {at + 1}<")

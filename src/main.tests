@@ -2,7 +2,8 @@
 import file_details
 import system
 import server/scenarios { CommandResult, read_file, run_command, write_file }
-import ./reading { Sheet, printed_labels, read_sheet }
+import ./reading { Picture, printed_labels, read_picture }
+import ./samples { recipe_for }
 
 fn with_tool(scene: fn()) {
   scenarios.run(main, autostart: false, files: [("taken", "")], scene)
@@ -14,7 +15,7 @@ test "saves a puzzle and its key, and says where" with scenarios {
       stdout: "Puzzle 5-6-2-3 hides 2 swaps behind 2 clouds.\n./braid-5-6-2-3-puzzle.svg\n./braid-5-6-2-3-key.svg\n",
     }
 
-    made = maker.make(Recipe { lines: 5, levels: 6, clouds: :anywhere(2), seed: 3 })
+    made = maker.make(recipe_for(5, 6, 2, 3))
     expect read_file("braid-5-6-2-3-puzzle.svg") == sheets.puzzle_svg(made.puzzle, "5-6-2-3")
     expect read_file("braid-5-6-2-3-key.svg") == sheets.key_svg(made, "5-6-2-3")
   })
@@ -35,12 +36,12 @@ test "a puzzle with a random seed can be made again from its code" with scenario
   })
 }
 
-// Each line has a code, and the braid that the first version drew for it. Teachers may hold such
-// codes on paper, so if one of these changes, mend the program and not the file.
+// Each line has a code, and the braid that it has always made. Teachers may hold such codes on
+// paper, so if one of these changes, mend the program and not the file.
 const printed_codes: Str = embed "printed_codes.txt"
 
 // For each level, the gaps that have a swap, in parentheses if they're behind a cloud.
-fn describe_braid(key: Sheet) -> Text {
+fn describe_braid(key: Picture) -> Text {
   List
     .filled_by(key.rules.size - 1, at => {
       swaps = key.swaps_on(at) else panic("the key leaves out level {at}")
@@ -67,7 +68,7 @@ test "a code that was printed earlier still makes the same puzzle" with scenario
   with_tool(() => {
     expect run_command(options_for(code)).exit_code == 0
     key = read_file("braid-{code}-key.svg") else panic("the key wasn't saved")
-    expect describe_braid(read_sheet(key)) == expected
+    expect describe_braid(read_picture(key)) == expected
 
     // The code has the clouds that were asked for, even if fewer fit.
     puzzle = read_file("braid-{code}-puzzle.svg") else panic("the puzzle wasn't saved")
@@ -75,7 +76,8 @@ test "a code that was printed earlier still makes the same puzzle" with scenario
   })
 }
 
-// An earlier version chose these seeds, so if one changes, mend the program and not the list.
+// Teachers may hold these sets on paper too, so if a seed changes, mend the program and not the
+// list.
 test "a set's name that was printed earlier still makes the same sheets" with scenarios {
   (code, swaps, seeds) = each(
     ("5-6-2-0", 2, "0 1 2 3 4 10 13 14 15 16 19 20 23 24 26 27 29 32 33 35 39 40 44 45 46 47 54"),
@@ -208,7 +210,7 @@ test "reports a puzzle that can't be saved after its key was" with scenarios {
 
 test "no kill, power cut or failing disk leaves a puzzle without its key, or half a sheet"
     with scenarios {
-  made = maker.make(Recipe { lines: 3, levels: 2, clouds: :anywhere(1), seed: 0 })
+  made = maker.make(recipe_for(3, 2, 1, 0))
   with_tool(() => {
     result = simulate(() => run_command("--lines 3 --levels 2 --clouds 1 --seed 0 -o sheets"))
 
@@ -420,7 +422,7 @@ test "a link that has the name of a set's file isn't followed" with scenarios {
 
 test "no kill, power cut or failing disk leaves a set without its keys, or half a file"
     with scenarios {
-  set = class_set.choose(Recipe { lines: 3, levels: 2, clouds: :anywhere(1), seed: 0 }, 2, none)
+  set = class_set.choose(recipe_for(3, 2, 1, 0), 2, none)
   with_tool(() => {
     result =
       simulate(() => run_command("--lines 3 --levels 2 --clouds 1 --seed 0 --pupils 2 -o sheets"))
@@ -450,8 +452,8 @@ fn read_saved(name: Str) -> Text { read_file(name) else panic("{name} wasn't sav
 
 // The levels that have a cloud in a picture, numbered from 1 at the top.
 fn cloudy_levels(svg: Str) -> List<Int> {
-  sheet = read_sheet(svg)
-  sheet.clouds.map(cloud => sheet.level_at(cloud.top) + 1)
+  picture = read_picture(svg)
+  picture.clouds.map(cloud => picture.level_at(cloud.top) + 1)
 }
 
 test "--hide puts its levels in the summary and the files' names" with scenarios {

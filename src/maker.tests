@@ -1,7 +1,6 @@
 import ./model
 import ./puzzle { hide }
-
-type FewClouds = Int where 1 <= it <= 3
+import ./samples { FewClouds, recipe_for, recipe_hiding }
 
 test "the slow solver finds exactly one answer" (
   lines: LineCount,
@@ -9,7 +8,7 @@ test "the slow solver finds exactly one answer" (
   clouds: FewClouds,
   seed: Int,
 ) {
-  made = make(Recipe { lines, levels, clouds: :anywhere(clouds), seed })
+  made = make(recipe_for(lines, levels, clouds, seed))
   expect made.puzzle.lines == lines and made.puzzle.levels.size == levels
   expect 1 <= made.puzzle.cloud_count() <= clouds
   expect model.count_answers(made.puzzle) == 1
@@ -17,7 +16,7 @@ test "the slow solver finds exactly one answer" (
 
 test "when clouds are left over, hiding any other level would allow a second answer" {
   lines = each(3, 4)
-  made = make(Recipe { lines, levels: 7, clouds: :anywhere(7), seed: each(0..5) })
+  made = make(recipe_for(lines, 7, 7, each(0..5)))
   levels = List.filled_by(7, at => at)
   clouds = levels.filter(at => made.puzzle.levels[at] is :cloud)
   expect 2 <= clouds.size < 7
@@ -30,7 +29,7 @@ test "when clouds are left over, hiding any other level would allow a second ans
 test "a second cloud touches the first only if no level further off could be hidden" {
   var touching = 0
   for seed in 0..200 {
-    made = make(Recipe { lines: 4, levels: 5, clouds: :anywhere(2), seed })
+    made = make(recipe_for(4, 5, 2, seed))
     levels = List.filled_by(5, at => at)
     clouds = levels.filter(at => made.puzzle.levels[at] is :cloud)
     if clouds[1] - clouds[0] > 1 { continue }
@@ -62,7 +61,7 @@ test "a line that never swaps, or two that end where they began, isn't tangled e
 }
 
 test "a seed repeats its puzzle, and other seeds make others" {
-  recipe = Recipe { lines: 5, levels: 7, clouds: :anywhere(3), seed: 0 }
+  recipe = recipe_for(5, 7, 3, 0)
   expect make(recipe).puzzle == make(recipe).puzzle
 
   made = List.filled_by(50, seed => make(Recipe { ..recipe, seed }))
@@ -72,27 +71,22 @@ test "a seed repeats its puzzle, and other seeds make others" {
 
 test "300 braids are tried, and no more" {
   // The first braid that takes five clouds is the 300th of one seed, and the 301st of the other.
-  recipe = Recipe { lines: 5, levels: 5, clouds: :anywhere(5), seed: 1341 }
+  recipe = recipe_for(5, 5, 5, 1341)
   expect make(recipe).puzzle.cloud_count() == 5
   expect make(Recipe { ..recipe, seed: 388 }).puzzle.cloud_count() == 4
 }
 
 test "if no braid takes all the clouds, the first that takes the most is kept" {
-  recipe = Recipe { lines: 4, levels: 7, clouds: :anywhere(7), seed: each(0..3) }
+  recipe = recipe_for(4, 7, 7, each(0..3))
   var rng = random.new(recipe.seed)
   tried = List.filled_by(300, _ => attempt(recipe, edit rng).puzzle)
   most = tried.map(puzzle => puzzle.cloud_count()).max()
   expect make(recipe).puzzle == tried.first_where(puzzle => puzzle.cloud_count() == most)
 }
 
-fn on(numbers: [Int]) -> Clouds {
-  :on(LevelList.from_numbers(numbers) else panic("{numbers} isn't a list of levels"))
-}
-
 test "a code has the listed levels in rising order" {
-  expect Recipe { lines: 7, levels: 12, clouds: on([12, 9, 10]), seed: 1 }.code()
-    == "7-12-h9.10.12-1"
-  expect Recipe { lines: 5, levels: 6, clouds: on([3]), seed: 14 }.code() == "5-6-h3-14"
+  expect recipe_hiding(7, 12, [12, 9, 10], 1).code() == "7-12-h9.10.12-1"
+  expect recipe_hiding(5, 6, [3], 14).code() == "5-6-h3-14"
 }
 
 test "any one level can be hidden, on the braid that one cloud makes" (
@@ -100,16 +94,16 @@ test "any one level can be hidden, on the braid that one cloud makes" (
   levels: LevelCount,
   seed: Int,
 ) {
-  key = make(Recipe { lines, levels, clouds: :anywhere(1), seed }).key
+  key = make(recipe_for(lines, levels, 1, seed)).key
   for at in 0..levels {
-    made = make(Recipe { lines, levels, clouds: on([at + 1]), seed })
+    made = make(recipe_hiding(lines, levels, [at + 1], seed))
     expect made.key == key and made.puzzle == hide(lines, key, [at])
   }
 }
 
 test "from the top, each listed level is hidden unless the slow solver then finds a second answer" {
   (lines, seed) = (each(3..=5), each(0..4))
-  key = make(Recipe { lines, levels: 5, clouds: :anywhere(1), seed }).key
+  key = make(recipe_for(lines, 5, 1, seed)).key
   for bits in 1..32 {
     listed = [0, 1, 2, 3, 4].filter(at => (bits >> at) % 2 == 1)
     var clouds = List<Int>()
@@ -117,7 +111,7 @@ test "from the top, each listed level is hidden unless the slow solver then find
       if model.count_answers(hide(lines, key, clouds + [at])) == 1 { clouds.push(at) }
     }
 
-    made = make(Recipe { lines, levels: 5, clouds: on(listed.reversed().map(at => at + 1)), seed })
+    made = make(recipe_hiding(lines, 5, listed.reversed().map(at => at + 1), seed))
     expect made.key == key and made.puzzle == hide(lines, key, clouds)
   }
 }

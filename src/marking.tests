@@ -1,21 +1,23 @@
 import ./braid { LineCount }
-import ./maker { LevelCount, Recipe }
+import ./maker { LevelCount }
 import ./puzzle { Puzzle }
+import ./samples { recipe_for }
 
 test "a row has the sheet's number, its code, and its clouds from the top" {
-  set = class_set.choose(Recipe { lines: 5, levels: 6, clouds: :anywhere(2), seed: 3 }, 1, 4)
+  set = class_set.choose(recipe_for(5, 6, 2, 3), 1, 4)
   expect rows(set) == ["1. 5-6-2-7 level 2: AD CE; level 5: DE BA"]
 }
 
-type FewClouds = Int where 1 <= it <= 4
+// No slow solver runs here, so there's time for more clouds than in the other tests.
+type UpToFourClouds = Int where 1 <= it <= 4
 
 test "a pupil who draws what a row says uses the stated total, and delivers every line" (
   lines: LineCount,
   levels: LevelCount,
-  clouds: FewClouds,
+  clouds: UpToFourClouds,
   seed: Int,
 ) {
-  made = maker.make(Recipe { lines, levels, clouds: :anywhere(clouds), seed })
+  made = maker.make(recipe_for(lines, levels, clouds, seed))
   expect_solves(made.puzzle, answer(made))
 }
 

@@ -1,4 +1,4 @@
-// Reads a sheet back as a pupil would, from where things are drawn and what's written on them.
+// Reads a picture back as a pupil would, from where things are drawn and what's written on them.
 
 // A piece of line, from the top down.
 pub data Strand { from: (Int, Int), to: (Int, Int), color: Text }
@@ -9,7 +9,7 @@ pub data Figure { x: Int, letter: Text, color: Text }
 // The box that a cloud's puffs bulge out of.
 pub data Cloud { left: Int, top: Int, right: Int, bottom: Int }
 
-pub data Sheet {
+pub data Picture {
   kites: List<Figure>,
   owners: List<Figure>,
   strands: List<Strand>,
@@ -17,8 +17,8 @@ pub data Sheet {
   clouds: List<Cloud>,
 }
 
-pub fn read_sheet(svg: Str) -> Sheet {
-  Sheet {
+pub fn read_picture(svg: Str) -> Picture {
+  Picture {
     kites: pieces(svg, `<g class="kite"`).map(piece => figure(piece)),
     owners: pieces(svg, `<g class="owner"`).map(piece => figure(piece)),
     strands: pieces(svg, `<path class="strand"`).map(piece => strand(piece)),
@@ -28,19 +28,19 @@ pub fn read_sheet(svg: Str) -> Sheet {
 }
 
 // The level at this height, counting from 0.
-pub fn Sheet.level_at(self, y: Int) -> Int { @rules.count(rule => rule <= y) - 1 }
+pub fn Picture.level_at(self, y: Int) -> Int { @rules.count(rule => rule <= y) - 1 }
 
 // The cloud that lies between the top and the bottom of a level.
-pub fn Sheet.cloud_on(self, at: Int) -> Cloud? {
+pub fn Picture.cloud_on(self, at: Int) -> Cloud? {
   @clouds.first_where(one => @rules[at] < one.top and one.bottom < @rules[at + 1])
 }
 
-pub fn Sheet.place_at(self, x: Int) -> Int {
+pub fn Picture.place_at(self, x: Int) -> Int {
   @kites.find_where(kite => kite.x == x) else panic("no kite is above {x}")
 }
 
 // The swaps that are drawn on a level, or none if its lines don't all cross it.
-pub fn Sheet.swaps_on(self, at: Int) -> Int? {
+pub fn Picture.swaps_on(self, at: Int) -> Int? {
   across = @strands.filter(one => one.from.1 == @rules[at] and one.to.1 == @rules[at + 1])
   moves = across.map(one => (@place_at(one.from.0), @place_at(one.to.0)))
   if moves.map(move => move.0).sorted() != List.filled_by(@kites.size, place => place) {

@@ -1,7 +1,8 @@
 import ./braid { LineCount }
-import ./maker { LevelCount, Recipe, make }
+import ./maker { LevelCount, make }
 import ./puzzle { hide }
-import ./reading { Strand, attribute, letter, numbers, pieces, printed_labels, read_sheet }
+import ./reading { Strand, attribute, letter, numbers, pieces, printed_labels, read_picture }
+import ./samples { recipe_for }
 
 const letters = "ABCDEFGH"
 
@@ -10,35 +11,35 @@ test "the puzzle sheet shows the puzzle that was checked" (
   levels: LevelCount,
   seed: Int,
 ) {
-  puzzle = make(Recipe { lines, levels, clouds: :anywhere(2), seed }).puzzle
+  puzzle = make(recipe_for(lines, levels, 2, seed)).puzzle
   svg = puzzle_svg(puzzle, "code")
-  sheet = read_sheet(svg)
+  picture = read_picture(svg)
 
   expect svg.contains(" exactly {puzzle.hidden_swaps} swap")
-  expect sheet.kites.map(kite => kite.letter).join("") == letters[..lines]
-  expect sheet.kites.map(kite => kite.x).is_sorted() and sheet.owners.size == lines
-  for place, owner in sheet.owners {
-    kite = sheet.kites[puzzle.final_order[place]]
-    expect sheet.place_at(owner.x) == place and owner.letter == kite.letter
+  expect picture.kites.map(kite => kite.letter).join("") == letters[..lines]
+  expect picture.kites.map(kite => kite.x).is_sorted() and picture.owners.size == lines
+  for place, owner in picture.owners {
+    kite = picture.kites[puzzle.final_order[place]]
+    expect picture.place_at(owner.x) == place and owner.letter == kite.letter
     expect owner.color == kite.color
   }
 
-  expect sheet.rules.size == levels + 1 and sheet.clouds.size == puzzle.cloud_count()
+  expect picture.rules.size == levels + 1 and picture.clouds.size == puzzle.cloud_count()
   for at, level in puzzle.levels {
-    expect (sheet.cloud_on(at) is not none) == (level is :cloud)
+    expect (picture.cloud_on(at) is not none) == (level is :cloud)
     match level {
-      :visible(swaps) => expect sheet.swaps_on(at) == Int(swaps)
-      :cloud => expect sheet.swaps_on(at) is none
+      :visible(swaps) => expect picture.swaps_on(at) == Int(swaps)
+      :cloud => expect picture.swaps_on(at) is none
     }
   }
 }
 
 test "the puzzle sheet's lines are one color, and go straight into a cloud" {
-  sheet = read_sheet(puzzle_svg(hide(4, [0b101, 0b010, 0b001], [0, 2]), "code"))
-  expect sheet.strands.all(strand => strand.color == ink)
+  picture = read_picture(puzzle_svg(hide(4, [0b101, 0b010, 0b001], [0, 2]), "code"))
+  expect picture.strands.all(strand => strand.color == ink)
 
-  slanted = sheet.strands.filter(strand => strand.from.0 != strand.to.0)
-  expect slanted.map(strand => sheet.level_at(strand.from.1)) == [1, 1]
+  slanted = picture.strands.filter(strand => strand.from.0 != strand.to.0)
+  expect slanted.map(strand => picture.level_at(strand.from.1)) == [1, 1]
 }
 
 test "the total is worded for one cloud or several" {
@@ -51,22 +52,23 @@ test "on the key, each kite's color and letter can be followed down to its owner
   levels: LevelCount,
   seed: Int,
 ) {
-  svg = key_svg(make(Recipe { lines, levels, clouds: :anywhere(2), seed }), "code")
-  sheet = read_sheet(svg)
+  svg = key_svg(make(recipe_for(lines, levels, 2, seed)), "code")
+  picture = read_picture(svg)
   beads = pieces(svg, `<g class="bead"`)
     .map(bead => ((numbers(bead, "cx")[0], numbers(bead, "cy")[0]), letter(bead)))
-  expect Set.of(sheet.kites.map(kite => kite.color)).size == lines
+  expect Set.of(picture.kites.map(kite => kite.color)).size == lines
 
-  for kite in sheet.kites {
-    var end = (kite.x, sheet.rules[0])
+  for kite in picture.kites {
+    var end = (kite.x, picture.rules[0])
     for _ in 0..levels {
-      [strand] = sheet.strands.filter(one => one.from == end) else panic("the line breaks at {end}")
+      [strand] =
+        picture.strands.filter(one => one.from == end) else panic("the line breaks at {end}")
       expect strand.color == kite.color
       end = strand.to
       expect beads.has((end, kite.letter))
     }
 
-    expect sheet.owners.any(owner => owner.x == end.0 and owner.letter == kite.letter)
+    expect picture.owners.any(owner => owner.x == end.0 and owner.letter == kite.letter)
   }
 }
 
@@ -75,19 +77,19 @@ test "the key draws the answer, and rings just the swaps that were hidden" (
   levels: LevelCount,
   seed: Int,
 ) {
-  made = make(Recipe { lines, levels, clouds: :anywhere(2), seed })
+  made = make(recipe_for(lines, levels, 2, seed))
   svg = key_svg(made, "code")
-  sheet = read_sheet(svg)
+  picture = read_picture(svg)
 
   var ringed = List.filled(levels, 0)
   for ring in pieces(svg, `<circle class="highlight"`) {
-    gap = sheet.kites.count(kite => kite.x < numbers(ring, "cx")[0]) - 1
-    ringed[sheet.level_at(numbers(ring, "cy")[0])] += 1 << gap
+    gap = picture.kites.count(kite => kite.x < numbers(ring, "cx")[0]) - 1
+    ringed[picture.level_at(numbers(ring, "cy")[0])] += 1 << gap
   }
 
   expect svg.contains(" {made.puzzle.hidden_swaps} hidden swap")
   for at, swaps in made.key {
-    expect sheet.swaps_on(at) == Int(swaps)
+    expect picture.swaps_on(at) == Int(swaps)
     expect ringed[at] == if made.puzzle.levels[at] is :cloud { Int(swaps) } else { 0 }
   }
 }
@@ -95,52 +97,49 @@ test "the key draws the answer, and rings just the swaps that were hidden" (
 // Runs the test once for each size, with one to three clouds.
 fn each_size() -> Checked {
   (lines, levels) = (each(3..=8), each(2..=16))
-  make(Recipe {
-    lines,
-    levels,
-    clouds: :anywhere(min(levels, 1 + (lines + levels) % 3)),
-    seed: levels,
-  })
+  make(recipe_for(lines, levels, min(levels, 1 + (lines + levels) % 3), seed: levels))
 }
 
 test "each line has two loose ends in every cloud, with room to draw between them" {
   puzzle = each_size().puzzle
   svg = puzzle_svg(puzzle, "code")
-  sheet = read_sheet(svg)
+  picture = read_picture(svg)
 
   // A cloud would cover anything that was drawn before it.
   over_clouds = pieces(svg, `<path class="cloud"`).last() else panic("there's no cloud")
-  strands = read_sheet(over_clouds).strands
+  strands = read_picture(over_clouds).strands
   dots = pieces(over_clouds, "<circle").map(dot => (numbers(dot, "cx")[0], numbers(dot, "cy")[0]))
   expect dots.size == 2 * puzzle.lines * puzzle.cloud_count()
 
   for at, level in puzzle.levels {
     if level is not :cloud { continue }
-    cloud = sheet.cloud_on(at) else panic("level {at} has no cloud")
-    ends = strands.filter(one => sheet.level_at(one.from.1) == at).sorted_by(one => one.from)
+    cloud = picture.cloud_on(at) else panic("level {at} has no cloud")
+    ends = strands.filter(one => picture.level_at(one.from.1) == at).sorted_by(one => one.from)
     expect ends.size == 2 * puzzle.lines and ends.all(one => one.color == ink)
-    for place, kite in sheet.kites {
+    for place, kite in picture.kites {
       (upper, lower) = (ends[2 * place], ends[2 * place + 1])
-      expect upper.from == (kite.x, sheet.rules[at]) and lower.to == (kite.x, sheet.rules[at + 1])
+      expect upper.from == (kite.x, picture.rules[at])
+        and lower.to == (kite.x, picture.rules[at + 1])
       for (x, y) in [upper.to, lower.from] {
         expect x == kite.x and dots.has((x, y))
         expect cloud.left < x < cloud.right and cloud.top < y < cloud.bottom
       }
 
-      expect lower.from.1 - upper.to.1 > (sheet.rules[at + 1] - sheet.rules[at]) / 2
+      expect lower.from.1 - upper.to.1 > (picture.rules[at + 1] - picture.rules[at]) / 2
     }
   }
 }
 
 test "the key's clouds, levels, kites and owners are just where the puzzle's are" {
   made = each_size()
-  (puzzle, key) = (read_sheet(puzzle_svg(made.puzzle, "code")), read_sheet(key_svg(made, "code")))
+  (puzzle, key) =
+    (read_picture(puzzle_svg(made.puzzle, "code")), read_picture(key_svg(made, "code")))
   expect key.clouds.size == made.puzzle.cloud_count() and key.clouds == puzzle.clouds
   expect key.rules == puzzle.rules and key.kites == puzzle.kites and key.owners == puzzle.owners
 }
 
 test "on the key, no cloud covers a line or a ring" {
-  svg = key_svg(make(Recipe { lines: 5, levels: 7, clouds: :anywhere(3), seed: 0 }), "code")
+  svg = key_svg(make(recipe_for(5, 7, 3, 0)), "code")
   drawn_later = svg.cut_text(each(`class="strand"`, `class="highlight"`)).1
   expect drawn_later is some(rest) and not rest.contains(`class="cloud"`)
 }
@@ -155,18 +154,18 @@ test "on both sheets, the line that moves right passes over the other" {
 // Counts the crossings where the line that moves left is drawn first, then cut by a wider stroke in
 // the color behind it, and then the other line is drawn along that cut.
 fn count_right_over_left(svg: Str) -> Int {
-  sheet = read_sheet(svg)
+  picture = read_picture(svg)
   paths = pieces(svg, "<path")
   ends = paths.map(path => match numbers(path, "d") {
     [x, y, _, _, _, _, end_x, end_y] => some(((x, y), (end_x, end_y)))
     else => none
   })
 
-  sheet.strands.filter(one => one.to.0 > one.from.0).count(right => {
+  picture.strands.filter(one => one.to.0 > one.from.0).count(right => {
     under = ends.find(((right.to.0, right.from.1), (right.from.0, right.to.1))) else return false
     cut = paths.find_where(path => is_cut_for(right, path)) else return false
     over = ends.find((right.from, right.to)) else return false
-    is_ringed = sheet.cloud_on(sheet.level_at(right.from.1)) is not none
+    is_ringed = picture.cloud_on(picture.level_at(right.from.1)) is not none
     under < cut < over
       and attribute(paths[cut], "stroke") == (if is_ringed { art.highlighter } else { art.sky })
       and numbers(paths[cut], "stroke-width")[0] > numbers(paths[over], "stroke-width")[0]
@@ -207,8 +206,8 @@ test "at every size, the heading's lines and the code print at 8 point or more" 
   }
 }
 
-// The sizes are in millimeters, as the version before the larger text printed them.
-test "no cloud is printed smaller than it was" {
+// Each case has the least width and height of a cloud on paper, in millimeters.
+test "a cloud is printed large enough to draw in" {
   (lines, levels, width, height) = each(
     (3, 2, 67.0, 28.5),
     (5, 6, 114.4, 16.1),
@@ -217,8 +216,8 @@ test "no cloud is printed smaller than it was" {
     (3, 16, 41.0, 7.0),
     (8, 16, 84.1, 7.0),
   )
-  svg = puzzle_svg(make(Recipe { lines, levels, clouds: :anywhere(1), seed: 0 }).puzzle, "code")
-  cloud = read_sheet(svg).clouds[0]
+  svg = puzzle_svg(make(recipe_for(lines, levels, 1, 0)).puzzle, "code")
+  cloud = read_picture(svg).clouds[0]
   expect F64(cloud.right - cloud.left) * reading.mm_per_unit(svg) >= width
   expect F64(cloud.bottom - cloud.top) * reading.mm_per_unit(svg) >= height
 }
