@@ -5,19 +5,106 @@ import server/scenarios { CommandResult, read_file, run_command, write_file }
 import ./reading { Picture, printed_labels, read_picture }
 import ./samples { recipe_for }
 
-fn with_tool(scene: fn()) {
-  scenarios.run(main, autostart: false, files: [("taken", "")], scene)
+// The simulated machine's current folder is /here.
+fn with_tool(scene: fn()) { scenarios.run(main, autostart: false, scene) }
+
+fn read_saved(name: Str) -> Text { read_file(name) else panic("{name} wasn't saved") }
+
+// Expects a run to print just this, and to save just the two files that it names last.
+fn expect_success(arguments: Str, printed: Str, stderr: Str = "") {
+  expect run_command(arguments) == CommandResult { stdout: "{printed}\n", stderr }
+  files = everything_here().filter(entry => entry.stat.kind is not :folder)
+  expect files.map(file => file.name)
+    == printed.lines().last_items(2).map(path => "{path.trim_prefix("./")}").sorted()
 }
 
-test "saves a puzzle and its key, and says where" with scenarios {
-  with_tool(() => {
-    expect run_command("--seed 3") == CommandResult {
-      stdout: "Puzzle 5-6-2-3 hides 2 swaps behind 2 clouds.\n./braid-5-6-2-3-puzzle.svg\n./braid-5-6-2-3-key.svg\n",
-    }
+// Expects a run to say just this, and to make no file or folder.
+fn expect_failure(arguments: Str, exit_code: Int, message: Str) {
+  before = everything_here().map(entry => entry.name)
+  expect run_command(arguments) == CommandResult { exit_code, stderr: "braid: {message}\n" }
+  expect everything_here().map(entry => entry.name) == before
+}
 
+fn everything_here() -> List<io.WalkEntry> { io.walk("/here", enter: _ => true) }
+
+test "prints a puzzle's code, what it hides and its two paths" with scenarios {
+  (arguments, printed) = each(
+    (
+      "--seed 3",
+      """
+        Puzzle 5-6-2-3 hides 2 swaps behind 2 clouds.
+        ./braid-5-6-2-3-puzzle.svg
+        ./braid-5-6-2-3-key.svg
+        """,
+    ),
+    (
+      "--hide 4,2 --seed 7",
+      """
+        Puzzle 5-6-h2.4-7 hides 3 swaps behind 2 clouds.
+        ./braid-5-6-h2.4-7-puzzle.svg
+        ./braid-5-6-h2.4-7-key.svg
+        """,
+    ),
+    (
+      "--lines 7 --levels 12 --hide 12,9,10 --seed 1 -o lesson",
+      """
+        Puzzle 7-12-h9.10.12-1 hides 7 swaps behind 3 clouds.
+        lesson/braid-7-12-h9.10.12-1-puzzle.svg
+        lesson/braid-7-12-h9.10.12-1-key.svg
+        """,
+    ),
+    (
+      "--lines 8 --levels 16 --hide +16,01 --seed 72057594037927936 --out term/week",
+      """
+        Puzzle 8-16-h1.16-72057594037927936 hides 3 swaps behind 2 clouds.
+        term/week/braid-8-16-h1.16-72057594037927936-puzzle.svg
+        term/week/braid-8-16-h1.16-72057594037927936-key.svg
+        """,
+    ),
+  )
+  with_tool(() => expect_success(arguments, printed))
+}
+
+test "a puzzle that's short of clouds is still saved, with a warning" with scenarios {
+  (arguments, printed, warning) = each(
+    (
+      "--lines 3 --levels 5 --clouds 4 --seed 2",
+      """
+        Puzzle 3-5-4-2 hides 2 swaps behind 2 clouds.
+        ./braid-3-5-4-2-puzzle.svg
+        ./braid-3-5-4-2-key.svg
+        """,
+      "only 2 of the 4 clouds fit, since hiding any other level",
+    ),
+    (
+      "--lines 3 --levels 3 --clouds 3 --seed 1",
+      """
+        Puzzle 3-3-3-1 hides 2 swaps behind 2 clouds.
+        ./braid-3-3-3-1-puzzle.svg
+        ./braid-3-3-3-1-key.svg
+        """,
+      "only 2 of the 3 clouds fit, since hiding any other level",
+    ),
+    (
+      "--hide 6,2,4 --seed 1",
+      """
+        Puzzle 5-6-h2.4.6-1 hides 2 swaps behind 1 cloud.
+        ./braid-5-6-h2.4.6-1-puzzle.svg
+        ./braid-5-6-h2.4.6-1-key.svg
+        """,
+      "only 1 of the 3 clouds fit, since hiding level 4 or 6 as well",
+    ),
+  )
+  stderr = "braid: {warning} would allow a second answer\n"
+  with_tool(() => expect_success(arguments, printed, stderr))
+}
+
+test "the two files hold the puzzle that the options ask for, and its key" with scenarios {
+  with_tool(() => {
+    expect run_command("--seed 3").exit_code == 0
     made = maker.make(recipe_for(5, 6, 2, 3))
-    expect read_file("braid-5-6-2-3-puzzle.svg") == sheets.puzzle_svg(made.puzzle, "5-6-2-3")
-    expect read_file("braid-5-6-2-3-key.svg") == sheets.key_svg(made, "5-6-2-3")
+    expect read_saved("braid-5-6-2-3-puzzle.svg") == sheets.puzzle_svg(made.puzzle, "5-6-2-3")
+    expect read_saved("braid-5-6-2-3-key.svg") == sheets.key_svg(made, "5-6-2-3")
   })
 }
 
@@ -31,7 +118,7 @@ test "a puzzle with a random seed can be made again from its code" with scenario
     expect run_command("--lines 4 --levels 5 --clouds 1 --seed {seed} -o new/folder").exit_code == 0
     for sheet in ["puzzle", "key"] {
       name = "braid-{code}-{sheet}.svg"
-      expect read_file(name) is not none and read_file(name) == read_file("new/folder/{name}")
+      expect read_saved(name) == read_saved("new/folder/{name}")
     }
   })
 }
@@ -67,11 +154,11 @@ test "a code that was printed earlier still makes the same puzzle" with scenario
   (code, expected) = each(printed_codes.lines()).cut(' ')
   with_tool(() => {
     expect run_command(options_for(code)).exit_code == 0
-    key = read_file("braid-{code}-key.svg") else panic("the key wasn't saved")
+    key = read_saved("braid-{code}-key.svg")
     expect describe_braid(read_picture(key)) == expected
 
     // The code has the clouds that were asked for, even if fewer fit.
-    puzzle = read_file("braid-{code}-puzzle.svg") else panic("the puzzle wasn't saved")
+    puzzle = read_saved("braid-{code}-puzzle.svg")
     expect key.contains(">Puzzle {code}<") and puzzle.contains(">Puzzle {code}<")
   })
 }
@@ -104,23 +191,17 @@ test "a run replaces its own two sheets, and no others" with scenarios {
     write_file(own, "earlier")
     write_file(other, "earlier")
     expect run_command("--seed 3").exit_code == 0
-    expect read_file(own) is some(svg)
-      and svg.starts_with("<svg")
-      and svg.contains("Puzzle 5-6-2-3<")
+    svg = read_saved(own)
+    expect svg.starts_with("<svg") and svg.contains("Puzzle 5-6-2-3<")
     expect read_file(other) == "earlier"
   })
 }
 
-test "says when levels had to stay visible" with scenarios {
-  with_tool(() => {
-    result = run_command("--lines 3 --levels 3 --clouds 3 --seed 1")
-    expect result.exit_code == 0 and result.stdout.contains("behind 2 clouds.")
-    expect result.stderr
-      == "braid: only 2 of the 3 clouds fit, since hiding any other level would allow a second answer\n"
-  })
-}
-
-test "refuses sizes that it can't draw" with scenarios {
+test "a wrong option is refused" with scenarios {
+  misfit = "--hide must list levels from 1 to --levels, once each, with commas between them"
+  too_large = "--hide lists a level that's more than --levels"
+  both = "--hide can't be given with --clouds"
+  swaps_range = "--swaps must be from clouds to clouds x (lines / 2, rounded down)"
   (arguments, message) = each(
     ("--lines 2", "--lines must be 3 to 8"),
     ("--lines 9", "--lines must be 3 to 8"),
@@ -128,10 +209,55 @@ test "refuses sizes that it can't draw" with scenarios {
     ("--levels 17", "--levels must be 2 to 16"),
     ("--clouds 0", "--clouds must be 1 to 16"),
     ("--clouds 7", "--clouds is more than --levels"),
+    ("--hide=", misfit),
+    ("--hide 2,", misfit),
+    ("--hide 0", misfit),
+    ("--hide -1", misfit),
+    ("--hide 2.4", misfit),
+    ("--hide 2,4,2", misfit),
+    ("--hide 2,7", too_large),
+    ("--hide 17,2 --levels 16", too_large),
+    ("--hide 2,4 --clouds 2", both),
+    ("--clouds 7 --hide 2", both),
+    ("--pupils 0", "--pupils must be 1 to 40"),
+    ("--pupils 41", "--pupils must be 1 to 40"),
+    ("--swaps 3", "--swaps needs --pupils"),
+    ("--swaps 3 --seed 3", "--swaps needs --pupils"),
+    ("--pupils 3 --swaps -1", swaps_range),
+    ("--pupils 3 --swaps 1", swaps_range),
+    ("--pupils 3 --swaps 5", swaps_range),
+    ("--lines 3 --pupils 3 --swaps 3", swaps_range),
+    ("--hide 3 --pupils 2 --swaps 0", swaps_range),
+    ("--hide 3 --pupils 2 --swaps 3", swaps_range),
+    ("--hide 1,3,5 --pupils 2 --swaps 2", swaps_range),
+    ("--hide 1,3,5 --pupils 2 --swaps 7", swaps_range),
+    ("--hide 2 --hide 4 --seed 1", "--hide was given twice"),
+    ("--seed 2 --seed 2", "--seed was given twice"),
+    ("--lines 4 --seed 1 --lines=6", "--lines was given twice"),
+    ("--levels 6 --levels 6", "--levels was given twice"),
+    ("--clouds 1 --clouds 2", "--clouds was given twice"),
+    ("--pupils 2 --pupils 3", "--pupils was given twice"),
+    ("--pupils 2 --swaps 2 --swaps 3", "--swaps was given twice"),
+    ("-o one --out other", "--out was given twice"),
+    ("--out one -o one", "--out was given twice"),
+    ("-oone -o other", "--out was given twice"),
   )
+  with_tool(() => expect_failure(arguments, exit_code: 2, "{message} (see --help)"))
+}
+
+test "--pupils and --swaps are accepted at both ends of their ranges" with scenarios {
+  (pupils, swaps) = (each(1, 40), each(2, 4))
   with_tool(() => {
-    expect run_command(arguments)
-      == CommandResult { exit_code: 2, stderr: "braid: {message} (see --help)\n" }
+    result = run_command("--seed 0 --pupils {pupils} --swaps {swaps}")
+    expect result.exit_code == 0 and result.stdout.starts_with("Set 5-6-2-0-{swaps}-{pupils} has")
+  })
+}
+
+test "with --hide, --swaps is accepted at both ends of the range for that many levels"
+    with scenarios {
+  (typed, swaps) = each(("3", 1), ("3", 2), ("1,3,5", 3), ("1,3,5", 6))
+  with_tool(() => {
+    expect run_command("--hide {typed} --pupils 1 --swaps {swaps} --seed 3").exit_code == 0
   })
 }
 
@@ -145,7 +271,6 @@ test "saves through a link in the current folder to a folder elsewhere" with sce
   })
 }
 
-// The simulated machine's current folder is /here.
 test "both sheets are saved wherever --out leads, however it gets there" with scenarios {
   folder = each("/here/class", "/usb/class")
   link = each("/here/link", "/here/school/link", "/other/link")
@@ -178,9 +303,10 @@ test "a link that has a sheet's name can't make a run overwrite another file" wi
 }
 
 test "reports a folder that it can't save in" with scenarios {
+  arguments = each("-o taken", "--pupils 3 --seed 3 -o taken")
   with_tool(() => {
-    expect run_command("-o taken")
-      == CommandResult { exit_code: 1, stderr: "braid: \"taken\": it isn't a folder\n" }
+    write_file("taken", "")
+    expect_failure(arguments, exit_code: 1, "\"taken\": it isn't a folder")
   })
 }
 
@@ -299,271 +425,7 @@ test "prints a set's name, its rows and its two paths" with scenarios {
         ./braid-set-5-6-h3-14-2-3-keys.html
         """,
     ),
-  )
-  with_tool(() => {
-    expect run_command(arguments) == CommandResult { stdout: "{printed}\n" }
-  })
-}
-
-test "a lost sheet and its key can be made again from its code" with scenarios {
-  with_tool(() => {
-    expect run_command("--pupils 3 --seed 3").exit_code == 0
-    expect run_command("--seed 9") == CommandResult {
-      stdout: "Puzzle 5-6-2-9 hides 3 swaps behind 2 clouds.\n./braid-5-6-2-9-puzzle.svg\n./braid-5-6-2-9-key.svg\n",
-    }
-
-    for sheet in ["puzzle", "key"] {
-      svg = read_file("braid-5-6-2-9-{sheet}.svg") else panic("the {sheet} wasn't saved")
-      expect read_file("braid-set-5-6-2-3-3-3-{sheet}s.html") is some(html) and html.contains(svg)
-    }
-  })
-}
-
-test "a set with a random seed can be made again from its name, which replaces its files"
-    with scenarios {
-  with_tool(() => {
-    first = run_command("--pupils 4")
-    name = first.stdout.words().list()[1]
-    ["5", "6", "2", seed, swaps, "4"] = name.split('-').list() else panic("{name} isn't this set's")
-    files = ["puzzles", "keys"].map(kind => "braid-set-{name}-{kind}.html")
-    saved = files.map(file => read_file(file))
-    for file in files { write_file(file, "earlier") }
-
-    expect run_command("--seed {seed} --swaps {swaps} --pupils 4") == first
-    expect files.map(file => read_file(file)) == saved
-  })
-}
-
-test "a set that can't be completed saves nothing, and says what to change" with scenarios {
-  (arguments, message) = each(
-    (
-      "--lines 3 --levels 3 --clouds 1 --seed 0 --pupils 7",
-      "only 6 of 7 in 2000 seeds; try fewer --pupils, or more --lines or --levels",
-    ),
-    (
-      "--lines 8 --levels 3 --seed 0 --pupils 1 --swaps 8",
-      "only 0 of 1 in 2000 seeds; try leaving out --swaps, or else more --levels",
-    ),
-    (
-      "--lines 3 --levels 6 --clouds 3 --seed 0 --pupils 2",
-      "only 0 of 2 before 20 puzzles fell short of clouds; try fewer --clouds",
-    ),
-    (
-      "--seed 72057594037927936 --pupils 2",
-      "only 1 of 2 up to the largest seed; try a lower --seed",
-    ),
-  )
-  with_tool(() => {
-    expect run_command("{arguments} -o class")
-      == CommandResult { exit_code: 1, stderr: "braid: the set reached {message}\n" }
-    expect not io.exists("class")
-  })
-}
-
-test "refuses a set's options when they're out of range" with scenarios {
-  range = "--swaps must be from clouds to clouds x (lines / 2, rounded down)"
-  (arguments, message) = each(
-    ("--pupils 0", "--pupils must be 1 to 40"),
-    ("--pupils 41", "--pupils must be 1 to 40"),
-    ("--swaps 3", "--swaps needs --pupils"),
-    ("--pupils 3 --swaps -1", range),
-    ("--pupils 3 --swaps 1", range),
-    ("--pupils 3 --swaps 5", range),
-    ("--lines 3 --pupils 3 --swaps 3", range),
-  )
-  with_tool(() => {
-    expect run_command(arguments)
-      == CommandResult { exit_code: 2, stderr: "braid: {message} (see --help)\n" }
-  })
-}
-
-test "accepts a set's options at both ends of their ranges" with scenarios {
-  (pupils, swaps) = (each(1, 40), each(2, 4))
-  with_tool(() => {
-    result = run_command("--seed 0 --pupils {pupils} --swaps {swaps}")
-    expect result.exit_code == 0 and result.stdout.starts_with("Set 5-6-2-0-{swaps}-{pupils} has")
-  })
-}
-
-test "if a set's keys can't be saved, neither are its puzzles" with scenarios {
-  with_tool(() => {
-    write_file("braid-set-5-6-2-3-3-3-keys.html/in-the-way", "")
-    expect run_command("--pupils 3 --seed 3") == CommandResult {
-      exit_code: 1,
-      stderr: "braid: \"./braid-set-5-6-2-3-3-3-keys.html\": it's a folder\n",
-    }
-
-    expect read_file("braid-set-5-6-2-3-3-3-puzzles.html") is none
-  })
-}
-
-test "a set saves just its two files, even through a link to a folder" with scenarios {
-  with_tool(() => {
-    write_file("/usb/class/notes.txt", "")
-    file_details.make_symlink("/usb/class", "sheets")
-    expect run_command("--pupils 3 --seed 3 -o sheets").exit_code == 0
-    expect io.list_names("/usb/class")
-      == ["braid-set-5-6-2-3-3-3-keys.html", "braid-set-5-6-2-3-3-3-puzzles.html", "notes.txt"]
-  })
-}
-
-test "a link that has the name of a set's file isn't followed" with scenarios {
-  kind = each("puzzles", "keys")
-  (options, folder) = each(("--seed 3", "/here"), ("--seed 3 -o sheets", "/here/sheets"))
-  with_tool(() => {
-    (target, link) = ("{folder}/marks.txt", "{folder}/braid-set-5-6-2-3-3-3-{kind}.html")
-    write_file(target, "marks")
-    file_details.make_symlink(system.any_path(target), system.any_path(link))
-    result = run_command("--pupils 3 {options}")
-    expect result.exit_code == 1 and result.stdout == ""
-    expect read_file(target) == "marks"
-  })
-}
-
-test "no kill, power cut or failing disk leaves a set without its keys, or half a file"
-    with scenarios {
-  set = class_set.choose(recipe_for(3, 2, 1, 0), 2, none)
-  with_tool(() => {
-    result =
-      simulate(() => run_command("--lines 3 --levels 2 --clouds 1 --seed 0 --pupils 2 -o sheets"))
-    for is_after_power_cut in [false, true] {
-      if is_after_power_cut { scenarios.power_loss() }
-      keys = read_file("sheets/braid-set-3-2-1-0-1-2-keys.html")
-      puzzles = read_file("sheets/braid-set-3-2-1-0-1-2-puzzles.html")
-      expect keys is none or keys == booklets.keys_html(set)
-      expect puzzles is none or puzzles == booklets.puzzles_html(set)
-      expect puzzles is none or keys is not none
-      expect result.exit_code != 0 or puzzles is not none
-    }
-  })
-}
-
-test "two runs can save sets in the same new folder at once" with scenarios {
-  other_seed = each(3, 4)
-  with_tool(() => {
-    scenarios.check_concurrent(
-      "--pupils 2 --seed 3 -o sheets",
-      "--pupils 2 --seed {other_seed} -o sheets",
-    )
-  })
-}
-
-fn read_saved(name: Str) -> Text { read_file(name) else panic("{name} wasn't saved") }
-
-// The levels that have a cloud in a picture, numbered from 1 at the top.
-fn cloudy_levels(svg: Str) -> List<Int> {
-  picture = read_picture(svg)
-  picture.clouds.map(cloud => picture.level_at(cloud.top) + 1)
-}
-
-test "--hide puts its levels in the summary and the files' names" with scenarios {
-  with_tool(() => {
-    expect run_command("--hide 4,2 --seed 7") == CommandResult {
-      stdout: "Puzzle 5-6-h2.4-7 hides 3 swaps behind 2 clouds.\n./braid-5-6-h2.4-7-puzzle.svg\n./braid-5-6-h2.4-7-key.svg\n",
-    }
-
-    expect run_command("--lines 7 --levels 12 --hide 12,9,10 --seed 1 -o lesson") == CommandResult {
-      stdout: "Puzzle 7-12-h9.10.12-1 hides 7 swaps behind 3 clouds.\nlesson/braid-7-12-h9.10.12-1-puzzle.svg\nlesson/braid-7-12-h9.10.12-1-key.svg\n",
-    }
-  })
-}
-
-test "both sheets have clouds on just the listed levels, and the code" with scenarios {
-  sheet = each("puzzle", "key")
-  with_tool(() => {
-    expect run_command("--hide 4,2 --seed 7").exit_code == 0
-    svg = read_saved("braid-5-6-h2.4-7-{sheet}.svg")
-    expect cloudy_levels(svg) == [2, 4] and svg.contains(">Puzzle 5-6-h2.4-7<")
-  })
-}
-
-test "a listed level that would allow a second answer stays visible, in whatever order it's typed"
-    with scenarios {
-  typed = each("1,6", "6,1")
-  with_tool(() => {
-    result = run_command("--hide {typed} --seed 0")
-    expect result.exit_code == 0 and result.stdout.contains("behind 1 cloud.")
-    expect result.stderr
-      == "braid: only 1 of the 2 clouds fit, since hiding level 6 as well would allow a second answer\n"
-    expect cloudy_levels(read_saved("braid-5-6-h1.6-0-puzzle.svg")) == [1]
-  })
-}
-
-test "names every listed level that stayed visible" with scenarios {
-  with_tool(() => {
-    expect run_command("--hide 6,5,4,3,2,1 --seed 0").stderr
-      == "braid: only 2 of the 6 clouds fit, since hiding level 2 or 4 or 5 or 6 as well would allow a second answer\n"
-    expect cloudy_levels(read_saved("braid-5-6-h1.2.3.4.5.6-0-puzzle.svg")) == [1, 3]
-  })
-}
-
-test "refuses a wrong --hide" with scenarios {
-  misfit = "--hide must list levels from 1 to --levels, once each, with commas between them"
-  too_large = "--hide lists a level that's more than --levels"
-  both = "--hide can't be given with --clouds"
-  (arguments, message) = each(
-    ("--hide=", misfit),
-    ("--hide 2,", misfit),
-    ("--hide 0", misfit),
-    ("--hide -1", misfit),
-    ("--hide 2.4", misfit),
-    ("--hide 2,4,2", misfit),
-    ("--hide 2,7", too_large),
-    ("--hide 17,2 --levels 16", too_large),
-    ("--hide 2,4 --clouds 2", both),
-    ("--clouds 7 --hide 2", both),
-  )
-  with_tool(() => {
-    expect run_command(arguments)
-      == CommandResult { exit_code: 2, stderr: "braid: {message} (see --help)\n" }
-  })
-}
-
-test "--swaps has a range for the number of levels listed" with scenarios {
-  (typed, least, most) = each(("3", 1, 2), ("1,3,5", 3, 6))
-  with_tool(() => {
-    for swaps in [least - 1, most + 1] {
-      expect run_command("--hide {typed} --pupils 2 --swaps {swaps}") == CommandResult {
-        exit_code: 2,
-        stderr: "braid: --swaps must be from clouds to clouds x (lines / 2, rounded down) (see --help)\n",
-      }
-    }
-
-    for swaps in [least, most] {
-      expect run_command("--hide {typed} --pupils 1 --swaps {swaps} --seed 3").exit_code == 0
-    }
-  })
-}
-
-test "a set whose listed levels too often stay visible saves nothing, and says what to change"
-    with scenarios {
-  with_tool(() => {
-    expect run_command("--lines 3 --hide 1,3,5 --seed 0 --pupils 2 -o class") == CommandResult {
-      exit_code: 1,
-      stderr: "braid: the set reached only 0 of 2 in 2000 seeds; try fewer or other levels in --hide, or more --lines or --levels\n",
-    }
-
-    expect not io.exists("class")
-  })
-}
-
-test "a class gets the listed levels hidden, and each row's code remakes its sheet" with scenarios {
-  with_tool(() => {
-    printed = run_command("--hide 6,1 --seed 24 --pupils 3").stdout
-    for row in printed.lines()[1..4] {
-      code = row.words().list()[1]
-      expect run_command(options_for(code)).exit_code == 0
-      for sheet in ["puzzle", "key"] {
-        svg = read_saved("braid-{code}-{sheet}.svg")
-        expect cloudy_levels(svg) == [1, 6]
-        expect read_saved("braid-set-5-6-h1.6-24-2-3-{sheet}s.html").contains(svg)
-      }
-    }
-  })
-}
-
-test "a set with --hide is made however many puzzles are short of clouds" with scenarios {
-  (arguments, printed) = each(
+    // These pass over so many puzzles that are short of clouds that only --hide carries on.
     (
       "--hide 3,4 --pupils 30 --seed 0",
       """
@@ -630,52 +492,51 @@ test "a set with --hide is made however many puzzles are short of clouds" with s
         """,
     ),
   )
+  with_tool(() => expect_success(arguments, printed))
+}
+
+test "a lost sheet and its key can be made again from its code" with scenarios {
   with_tool(() => {
-    expect run_command(arguments) == CommandResult { stdout: "{printed}\n" }
+    expect run_command("--pupils 3 --seed 3").exit_code == 0
+    expect run_command("--seed 9") == CommandResult {
+      stdout: "Puzzle 5-6-2-9 hides 3 swaps behind 2 clouds.\n./braid-5-6-2-9-puzzle.svg\n./braid-5-6-2-9-key.svg\n",
+    }
+
+    for sheet in ["puzzle", "key"] {
+      svg = read_saved("braid-5-6-2-9-{sheet}.svg")
+      expect read_file("braid-set-5-6-2-3-3-3-{sheet}s.html") is some(html) and html.contains(svg)
+    }
   })
 }
 
-test "a set with --hide gives up only after 2000 seeds, or after the largest" with scenarios {
+test "a set with a random seed can be made again from its name, which replaces its files"
+    with scenarios {
+  with_tool(() => {
+    first = run_command("--pupils 4")
+    name = first.stdout.words().list()[1]
+    ["5", "6", "2", seed, swaps, "4"] = name.split('-').list() else panic("{name} isn't this set's")
+    files = ["puzzles", "keys"].map(kind => "braid-set-{name}-{kind}.html")
+    saved = files.map(file => read_saved(file))
+    for file in files { write_file(file, "earlier") }
+
+    expect run_command("--seed {seed} --swaps {swaps} --pupils 4") == first
+    expect files.map(file => read_saved(file)) == saved
+  })
+}
+
+test "a set that can't be completed saves nothing, and says what to change" with scenarios {
   (arguments, message) = each(
-    ("--lines 3 --hide 3,4 --pupils 30 --seed 0", "only 19 of 30 in 2000 seeds; "),
     (
-      "--lines 3 --hide 1,3,5 --pupils 2 --seed 72057594037927836",
-      "only 0 of 2 up to the largest seed; try a lower --seed\n",
+      "--lines 3 --levels 3 --clouds 1 --seed 0 --pupils 7 -o class",
+      "only 6 of 7 in 2000 seeds; try fewer --pupils, or more --lines or --levels",
     ),
-  )
-  with_tool(() => {
-    result = run_command(arguments)
-    expect result.exit_code == 1 and result.stdout == ""
-    expect result.stderr.starts_with("braid: the set reached {message}")
-  })
-}
-
-test "an option that's given twice is refused, and nothing is saved" with scenarios {
-  (arguments, name) = each(
-    ("--hide 2 --hide 4 --seed 1", "--hide"),
-    ("--seed 2 --seed 2", "--seed"),
-    ("--lines 4 --seed 1 --lines=6", "--lines"),
-    ("--levels 6 --levels 6", "--levels"),
-    ("--clouds 1 --clouds 2", "--clouds"),
-    ("--pupils 2 --pupils 3", "--pupils"),
-    ("--pupils 2 --swaps 2 --swaps 3", "--swaps"),
-    ("-o one --out other", "--out"),
-    ("--out one -o one", "--out"),
-    ("-oone -o other", "--out"),
-  )
-  with_tool(() => {
-    before = io.list_names("/here")
-    expect run_command(arguments)
-      == CommandResult { exit_code: 2, stderr: "braid: {name} was given twice (see --help)\n" }
-    expect io.list_names("/here") == before
-  })
-}
-
-test "the advice for an incomplete set fits the options that were given" with scenarios {
-  (arguments, message) = each(
     (
-      "--clouds 5 --swaps 9 --pupils 10 --seed 0",
-      "only 8 of 10 before 20 puzzles fell short of clouds; try leaving out --swaps, or else fewer --clouds",
+      "--lines 8 --levels 2 --clouds 2 --pupils 40 --seed 0",
+      "only 12 of 40 in 2000 seeds; try fewer --pupils, or more --levels",
+    ),
+    (
+      "--lines 8 --levels 3 --seed 0 --pupils 1 --swaps 8 -o class",
+      "only 0 of 1 in 2000 seeds; try leaving out --swaps, or else more --levels",
     ),
     (
       "--lines 8 --levels 2 --clouds 2 --swaps 2 --pupils 1 --seed 0",
@@ -690,13 +551,143 @@ test "the advice for an incomplete set fits the options that were given" with sc
       "only 19 of 30 in 2000 seeds; try fewer --pupils, or fewer or other levels in --hide, or more --lines or --levels",
     ),
     (
+      "--lines 3 --hide 1,3,5 --seed 0 --pupils 2 -o class",
+      "only 0 of 2 in 2000 seeds; try fewer or other levels in --hide, or more --lines or --levels",
+    ),
+    (
       "--lines 3 --levels 16 --hide 1,3,5 --pupils 2 --seed 0",
       "only 0 of 2 in 2000 seeds; try fewer or other levels in --hide, or more --lines",
     ),
+    (
+      "--lines 3 --levels 6 --clouds 3 --seed 0 --pupils 2 -o class",
+      "only 0 of 2 before 20 puzzles fell short of clouds; try fewer --clouds",
+    ),
+    (
+      "--clouds 5 --swaps 9 --pupils 10 --seed 0",
+      "only 8 of 10 before 20 puzzles fell short of clouds; try leaving out --swaps, or else fewer --clouds",
+    ),
+    (
+      "--pupils 2 --seed 72057594037927936",
+      "only 1 of 2 up to the largest seed; try a lower --seed",
+    ),
+    (
+      "--lines 3 --hide 1,3,5 --pupils 2 --seed 72057594037927836 -o class",
+      "only 0 of 2 up to the largest seed; try a lower --seed",
+    ),
   )
+  with_tool(() => expect_failure(arguments, exit_code: 1, "the set reached {message}"))
+}
+
+test "if a set's keys can't be saved, neither are its puzzles" with scenarios {
   with_tool(() => {
-    expect run_command(arguments)
-      == CommandResult { exit_code: 1, stderr: "braid: the set reached {message}\n" }
+    write_file("braid-set-5-6-2-3-3-3-keys.html/in-the-way", "")
+    expect run_command("--pupils 3 --seed 3") == CommandResult {
+      exit_code: 1,
+      stderr: "braid: \"./braid-set-5-6-2-3-3-3-keys.html\": it's a folder\n",
+    }
+
+    expect read_file("braid-set-5-6-2-3-3-3-puzzles.html") is none
+  })
+}
+
+test "a set saves just its two files, even through a link to a folder" with scenarios {
+  with_tool(() => {
+    write_file("/usb/class/notes.txt", "")
+    file_details.make_symlink("/usb/class", "sheets")
+    expect run_command("--pupils 3 --seed 3 -o sheets").exit_code == 0
+    expect io.list_names("/usb/class")
+      == ["braid-set-5-6-2-3-3-3-keys.html", "braid-set-5-6-2-3-3-3-puzzles.html", "notes.txt"]
+  })
+}
+
+test "a link that has the name of a set's file isn't followed" with scenarios {
+  kind = each("puzzles", "keys")
+  (options, folder) = each(("--seed 3", "/here"), ("--seed 3 -o sheets", "/here/sheets"))
+  with_tool(() => {
+    (target, link) = ("{folder}/marks.txt", "{folder}/braid-set-5-6-2-3-3-3-{kind}.html")
+    write_file(target, "marks")
+    file_details.make_symlink(system.any_path(target), system.any_path(link))
+    result = run_command("--pupils 3 {options}")
+    expect result.exit_code == 1 and result.stdout == ""
+    expect read_file(target) == "marks"
+  })
+}
+
+test "no kill, power cut or failing disk leaves a set without its keys, or half a file"
+    with scenarios {
+  set = class_set.choose(recipe_for(3, 2, 1, 0), 2, none)
+  with_tool(() => {
+    result =
+      simulate(() => run_command("--lines 3 --levels 2 --clouds 1 --seed 0 --pupils 2 -o sheets"))
+    for is_after_power_cut in [false, true] {
+      if is_after_power_cut { scenarios.power_loss() }
+      keys = read_file("sheets/braid-set-3-2-1-0-1-2-keys.html")
+      puzzles = read_file("sheets/braid-set-3-2-1-0-1-2-puzzles.html")
+      expect keys is none or keys == booklets.keys_html(set)
+      expect puzzles is none or puzzles == booklets.puzzles_html(set)
+      expect puzzles is none or keys is not none
+      expect result.exit_code != 0 or puzzles is not none
+    }
+  })
+}
+
+test "two runs can save sets in the same new folder at once" with scenarios {
+  other_seed = each(3, 4)
+  with_tool(() => {
+    scenarios.check_concurrent(
+      "--pupils 2 --seed 3 -o sheets",
+      "--pupils 2 --seed {other_seed} -o sheets",
+    )
+  })
+}
+
+// The levels that have a cloud in a picture, numbered from 1 at the top.
+fn cloudy_levels(svg: Str) -> List<Int> {
+  picture = read_picture(svg)
+  picture.clouds.map(cloud => picture.level_at(cloud.top) + 1)
+}
+
+test "both sheets have clouds on just the listed levels, and the code" with scenarios {
+  sheet = each("puzzle", "key")
+  with_tool(() => {
+    expect run_command("--hide 4,2 --seed 7").exit_code == 0
+    svg = read_saved("braid-5-6-h2.4-7-{sheet}.svg")
+    expect cloudy_levels(svg) == [2, 4] and svg.contains(">Puzzle 5-6-h2.4-7<")
+  })
+}
+
+test "a listed level that would allow a second answer stays visible, in whatever order it's typed"
+    with scenarios {
+  typed = each("1,6", "6,1")
+  with_tool(() => {
+    result = run_command("--hide {typed} --seed 0")
+    expect result.exit_code == 0 and result.stdout.contains("behind 1 cloud.")
+    expect result.stderr
+      == "braid: only 1 of the 2 clouds fit, since hiding level 6 as well would allow a second answer\n"
+    expect cloudy_levels(read_saved("braid-5-6-h1.6-0-puzzle.svg")) == [1]
+  })
+}
+
+test "names every listed level that stayed visible" with scenarios {
+  with_tool(() => {
+    expect run_command("--hide 6,5,4,3,2,1 --seed 0").stderr
+      == "braid: only 2 of the 6 clouds fit, since hiding level 2 or 4 or 5 or 6 as well would allow a second answer\n"
+    expect cloudy_levels(read_saved("braid-5-6-h1.2.3.4.5.6-0-puzzle.svg")) == [1, 3]
+  })
+}
+
+test "a class gets the listed levels hidden, and each row's code remakes its sheet" with scenarios {
+  with_tool(() => {
+    printed = run_command("--hide 6,1 --seed 24 --pupils 3").stdout
+    for row in printed.lines()[1..4] {
+      code = row.words().list()[1]
+      expect run_command(options_for(code)).exit_code == 0
+      for sheet in ["puzzle", "key"] {
+        svg = read_saved("braid-{code}-{sheet}.svg")
+        expect cloudy_levels(svg) == [1, 6]
+        expect read_saved("braid-set-5-6-h1.6-24-2-3-{sheet}s.html").contains(svg)
+      }
+    }
   })
 }
 
