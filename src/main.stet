@@ -2,42 +2,28 @@
 import cli
 import io
 import system
-import ./booklets
 import ./braid
+import ./checked { Checked }
 import ./class_set { ClassSet, Incomplete }
 import ./maker { Clouds, Recipe }
 import ./marking
 import ./options { Options }
 import ./puzzle { Puzzle }
-import ./sheets
+import ./saving { FilePair }
 
 fn run(options: Options) {
   (recipe, folder) = (options.choose_recipe(), options.folder())
   if options.pupils is some(pupils) {
-    save_set(class_set.choose(recipe, pupils, options.swaps), folder)
+    deliver_set(class_set.choose(recipe, pupils, options.swaps), folder)
   } else {
-    save_puzzle(recipe, folder)
+    deliver_puzzle(maker.make(recipe), recipe, folder)
   }
 }
 
-fn save_puzzle(recipe: Recipe, folder: Path) {
-  made = maker.make(recipe)
-
-  // The names hold the whole recipe, so one puzzle's sheets never replace another's.
-  code = recipe.code()
-  key_file: Path = "{folder}/braid-{code}-key.svg"
-  puzzle_file: Path = "{folder}/braid-{code}-puzzle.svg"
-
-  // The key goes first, so that a failure never leaves a puzzle without one.
-  io.make_folders(folder)
-  io.save(key_file, sheets.key_svg(made, code))
-  io.save(puzzle_file, sheets.puzzle_svg(made.puzzle, code))
-
-  hidden = made.puzzle.cloud_count()
-  swaps = made.puzzle.hidden_swaps.with_noun("swap", "swaps")
-  Console.print("Puzzle {code} hides {swaps} behind {hidden.with_noun("cloud", "clouds")}.")
-  Console.print("{puzzle_file}")
-  Console.print("{key_file}")
+fn deliver_puzzle(made: Checked, recipe: Recipe, folder: Path) {
+  (code, hidden) = (recipe.code(), made.puzzle.cloud_count())
+  summary = "Puzzle {code} hides {swaps_behind_clouds(made.puzzle.hidden_swaps, hidden)}."
+  save_and_print(FilePair.for_puzzle(made, code, folder), [summary])
   if hidden < recipe.clouds.count() {
     reason = why_short(made.puzzle, recipe.clouds)
     io.print_error("braid: only {hidden} of the {recipe.clouds.count()} clouds fit, since {reason}")
@@ -56,23 +42,24 @@ fn why_short(puzzle: Puzzle, clouds: Clouds) -> Text {
   "hiding {visible} would allow a second answer"
 }
 
-fn save_set(set: ClassSet, folder: Path) {
-  name = set.name()
-  keys_file: Path = "{folder}/braid-set-{name}-keys.html"
-  puzzles_file: Path = "{folder}/braid-set-{name}-puzzles.html"
-
-  // As with a single puzzle, the keys go first.
-  io.make_folders(folder)
-  io.save(keys_file, booklets.keys_html(set))
-  io.save(puzzles_file, booklets.puzzles_html(set))
-
+fn deliver_set(set: ClassSet, folder: Path) {
   count = set.sheets.size.with_noun("sheet", "sheets")
-  swaps = set.swaps.with_noun("swap", "swaps")
-  clouds = set.start.clouds.count().with_noun("cloud", "clouds")
-  Console.print("Set {name} has {count}, each hiding {swaps} behind {clouds}.")
-  for row in marking.rows(set) { Console.print(row) }
-  Console.print("{puzzles_file}")
-  Console.print("{keys_file}")
+  hidden = swaps_behind_clouds(set.swaps, set.start.clouds.count())
+  var summary: List<Text> = ["Set {set.name()} has {count}, each hiding {hidden}."]
+  summary += marking.rows(set)
+  save_and_print(FilePair.for_set(set, folder), summary)
+}
+
+fn swaps_behind_clouds(swaps: Int, clouds: Int) -> Text {
+  "{swaps.with_noun("swap", "swaps")} behind {clouds.with_noun("cloud", "clouds")}"
+}
+
+// Nothing is printed unless both files were saved.
+fn save_and_print(files: FilePair, summary: [Text]) {
+  files.save()
+  for line in summary { Console.print(line) }
+  Console.print("{files.puzzle.path}")
+  Console.print("{files.key.path}")
 }
 
 // Says how far the search for a set got, and what to change.
