@@ -51,6 +51,12 @@ pub fn Picture.swaps_on(self, at: Int) -> Int? {
   moves.sum(((from, to)) => if to > from { 1 << from } else { 0 })
 }
 
+// The levels that have a cloud in a picture, numbered from 1 at the top.
+pub fn cloudy_levels(svg: Str) -> List<Int> {
+  picture = read_picture(svg)
+  picture.clouds.map(cloud => picture.level_at(cloud.top) + 1)
+}
+
 // The text that follows each use of a marker.
 pub fn pieces(svg: Str, marker: Str) -> List<Text> {
   copy svg.split_text(marker).map(piece => "{piece}")[1..]
