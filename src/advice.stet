@@ -2,8 +2,8 @@
 import system
 import ./braid
 import ./class_set { Incomplete }
-import ./maker { Clouds, Recipe }
 import ./puzzle { Puzzle }
+import ./recipes { Clouds, Recipe }
 
 // Says why a puzzle has fewer clouds than were asked for. Returns none if it has them all.
 pub fn missing_clouds_warning(puzzle: Puzzle, asked: Clouds) -> Text? {
@@ -50,7 +50,7 @@ fn changes_when_seeds_run_out(incomplete: Incomplete, start: Recipe) -> List<Tex
   }
 
   if start.lines < braid.max_lines { can_grow.push("--lines") }
-  if start.levels < maker.max_levels { can_grow.push("--levels") }
+  if start.levels < recipes.max_levels { can_grow.push("--levels") }
   if not can_grow.is_empty() { changes.push("more {can_grow.join(" or ")}") }
   changes
 }

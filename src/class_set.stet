@@ -1,8 +1,9 @@
 // Chooses a puzzle for each pupil in a class, from those that consecutive seeds make.
 import ./braid { Swaps }
 import ./checked { Checked }
-import ./maker { Recipe, follows }
+import ./maker { follows }
 import ./puzzle { Puzzle, solves }
+import ./recipes { Recipe }
 
 // The search gives up after this many seeds.
 pub const max_seeds = 2000

@@ -4,9 +4,10 @@ import io
 import ./advice
 import ./checked { Checked }
 import ./class_set { ClassSet, Incomplete }
-import ./maker { Recipe }
+import ./maker
 import ./marking
 import ./options { Options }
+import ./recipes { Recipe }
 import ./saving { FilePair }
 
 fn main() -> u8 {

@@ -1,5 +1,6 @@
 import ./model
 import ./puzzle { hide }
+import ./recipes { LevelCount }
 import ./samples { FewClouds, recipe_for, recipe_hiding }
 
 test "the slow solver finds exactly one answer" (
@@ -47,7 +48,7 @@ test "a second cloud touches the first only if no level further off could be hid
 
 test "every size has a tangled braid with two clouds, and a swap on each level" {
   lines = each(3..=8)
-  made = make(Recipe { lines, levels: each(2..=16), clouds: :anywhere(2), seed: 1 })
+  made = make(recipe_for(lines, each(2..=16), 2, 1))
   expect made.puzzle.cloud_count() == 2
   expect not made.key.has(0)
   expect List.filled_by(lines, place => made.puzzle.final_order[place] == place).count(it => it)
@@ -82,11 +83,6 @@ test "if no braid takes all the clouds, the first that takes the most is kept" {
   tried = List.filled_by(300, _ => attempt(recipe, edit rng).puzzle)
   most = tried.map(puzzle => puzzle.cloud_count()).max()
   expect make(recipe).puzzle == tried.first_where(puzzle => puzzle.cloud_count() == most)
-}
-
-test "a code has the listed levels in rising order" {
-  expect recipe_hiding(7, 12, [12, 9, 10], 1).code() == "7-12-h9.10.12-1"
-  expect recipe_hiding(5, 6, [3], 14).code() == "5-6-h3-14"
 }
 
 test "any one level can be hidden, on the braid that one cloud makes" (

@@ -1,6 +1,7 @@
 import ./braid { LineCount }
-import ./maker { LevelCount }
+import ./maker
 import ./puzzle { Puzzle }
+import ./recipes { LevelCount }
 import ./samples { recipe_for }
 
 test "a row has the sheet's number, its code, and its clouds from the top" {

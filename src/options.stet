@@ -6,7 +6,7 @@ import cli
 import ./braid { LineCount }
 import ./class_set { PupilCount }
 import ./level_list { LevelList }
-import ./maker { CloudCount, Clouds, LevelCount, Recipe }
+import ./recipes { CloudCount, Clouds, LevelCount, Recipe }
 
 // Short enough to copy from a printed sheet.
 const random_seeds = 1_000_000

@@ -1,7 +1,7 @@
 // Recipes for the tests. The arguments come in the order of a printed code, such as 5-6-2-3.
 import ./braid { LineCount }
 import ./level_list { LevelList }
-import ./maker { CloudCount, LevelCount, Recipe }
+import ./recipes { CloudCount, LevelCount, Recipe }
 
 // The slow solver and the slow chooser take too long with more clouds than this.
 pub type FewClouds = Int where 1 <= it <= 3

@@ -1,7 +1,8 @@
 import ./braid { LineCount }
-import ./maker { LevelCount, make }
+import ./maker { make }
 import ./puzzle { hide }
 import ./reading { Strand, attribute, letter, numbers, pieces, printed_labels, read_picture }
+import ./recipes { LevelCount }
 import ./samples { recipe_for }
 
 const letters = "ABCDEFGH"

@@ -1,0 +1,38 @@
+// What a puzzle is made from, and the code that stands for it on paper.
+import ./braid { LineCount }
+import ./level_list { LevelList }
+
+// With more levels than this, a cloud would be printed too small to draw in.
+pub const max_levels = 16
+
+pub type LevelCount = Int where 2 <= it <= max_levels
+pub type CloudCount = Int where 1 <= it <= max_levels
+
+// The clouds that were asked for: so many wherever they fit, or one on each listed level.
+pub type Clouds = anywhere(CloudCount) | on(LevelList)
+
+pub fn Clouds.count(self) -> Int {
+  match self {
+    :anywhere(count) => count
+    :on(listed) => listed.numbers.size
+  }
+}
+
+// Whether a cloud may go on this level, counting from 0.
+pub spec fn Clouds.may_cover(self, at: Int) -> Bool {
+  self is not :on(listed) or listed.numbers.has(at + 1)
+}
+
+fn Clouds.code(self) -> Text {
+  match self {
+    :anywhere(count) => "{count}"
+    :on(listed) => "h{listed.join(".")}"
+  }
+}
+
+// The same recipe always makes the same puzzle.
+pub data Recipe { lines: LineCount, levels: LevelCount, clouds: Clouds, seed: Int }
+  where clouds is not :on(listed) or every number in listed.numbers { number <= levels }
+
+// What's printed on a sheet, so that it can be made again.
+pub fn Recipe.code(self) -> Text { "{@lines}-{@levels}-{@clouds.code()}-{@seed}" }
