@@ -3,8 +3,8 @@ import random { Rng }
 import ./braid { LineCount, Swaps }
 import ./checked { Checked, first_cloud_always_fits, keeps_clouds, must_stay_visible }
 import ./level_list { LevelList }
-import ./puzzle { order_above }
 import ./recipes { Recipe }
+import ./tangling { tangled_braid, tangles }
 
 // How many braids to try before settling for fewer clouds.
 const max_attempts = 300
@@ -18,17 +18,6 @@ pub spec fn follows(made: Checked, recipe: Recipe) -> Bool {
     and (every at in 0..recipe.levels { recipe.clouds.may_cover(at) or not is_cloud(made, at) })
     and (every swaps in made.key { braid.swap_count(swaps) >= 1 })
     and tangles(recipe.lines, made.key)
-}
-
-// Whether every line is in a swap, and at most one ends up below its own kite. A line stays in its
-// place until its first swap, so it's enough that each place is beside one.
-pub spec fn tangles(lines: LineCount, key: [Swaps]) -> Bool {
-  final_order = order_above(key, key.size)
-  every line in 0..lines {
-    (any swaps in key {
-      braid.has_swap(swaps, line - 1) or braid.has_swap(swaps, line)
-    }) and every other in 0..line { final_order[line] != line or final_order[other] != other }
-  }
 }
 
 // Whether this level is visible, though it could be hidden without allowing a second answer.
@@ -153,7 +142,7 @@ fn attempt(recipe: Recipe, edit rng: Rng) -> Checked {
   claim result.puzzle.cloud_count() >= 1
   claim spreads_clouds(result)
 
-  var checked = Checked.new(recipe.lines, tangled_braid(recipe, edit rng))
+  var checked = Checked.new(recipe.lines, tangled_braid(recipe.lines, recipe.levels, edit rng))
   var untried = List.filled_by(recipe.levels, at => at)
   rng.shuffle(edit untried)
   while not untried.is_empty() and checked.puzzle.cloud_count() < recipe.clouds.count() {
@@ -181,52 +170,4 @@ fn attempt(recipe: Recipe, edit rng: Rng) -> Checked {
 
 fn is_beside_cloud(checked: Checked, at: Int) -> Bool {
   [at - 1, at + 1].any(beside => checked.puzzle.levels.get(beside) is some(:cloud))
-}
-
-// Every size has such braids, and enough of them that a few draws find one.
-fn tangled_braid(recipe: Recipe, edit rng: Rng) -> List<Swaps> {
-  claim result.size == recipe.levels and tangles(recipe.lines, result)
-  claim every swaps in result {
-    braid.fits(swaps, recipe.lines) and braid.swap_count(swaps) >= 1
-  }
-
-  choices = braid.all_swaps(recipe.lines).filter(swaps => swaps != 0)
-  loop {
-    var levels = List<Swaps>()
-    for _ in 0..recipe.levels {
-      levels.push(next_level(choices, levels.last() else 0, edit rng))
-    }
-
-    if is_tangled(recipe.lines, levels) { return levels }
-  }
-}
-
-// A swap that undoes the one above it is dull, so it's drawn again. It isn't ruled out, or three
-// lines would have only two braids of each length.
-fn next_level(choices: [Swaps], above: Swaps, edit rng: Rng) -> Swaps {
-  claim choices.has(result)
-
-  for _ in 0..3 {
-    swaps = choices[rng.below(choices.size)]
-    if (swaps & above) == 0 { return swaps }
-  }
-
-  choices[rng.below(choices.size)]
-}
-
-// One line may end up below its own kite, since three lines always leave one there after an odd
-// number of swaps.
-fn is_tangled(lines: LineCount, levels: [Swaps]) -> Bool {
-  claim if result { tangles(lines, levels) }
-
-  var order = braid.first_order
-  for at, swaps in levels {
-    invariant order == order_above(levels, at)
-
-    order = braid.swapped(order, swaps)
-  }
-
-  places = List.filled_by(lines, place => place)
-  places.all(place => levels.any(swaps => braid.next_place(place, swaps) != place))
-    and places.count(place => order[place] == place) <= 1
 }

@@ -55,12 +55,6 @@ test "every size has a tangled braid with two clouds, and a swap on each level" 
     <= 1
 }
 
-test "a line that never swaps, or two that end where they began, isn't tangled enough" {
-  expect is_tangled(3, [0b01, 0b10])
-  expect not is_tangled(3, [0b01])
-  expect not is_tangled(4, [0b101, 0b100])
-}
-
 test "a seed repeats its puzzle, and other seeds make others" {
   recipe = recipe_for(5, 7, 3, 0)
   expect make(recipe).puzzle == make(recipe).puzzle
