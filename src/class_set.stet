@@ -1,6 +1,7 @@
 // Chooses a puzzle for each pupil in a class, from those that consecutive seeds make.
 import ./braid { Swaps }
 import ./checked { Checked }
+import ./hiding { hides_all }
 import ./maker { follows }
 import ./puzzle { Puzzle, solves }
 import ./recipes { Recipe }
@@ -41,7 +42,7 @@ pub type ClassSet {
 spec fn is_as_asked(sheet: Sheet, start: Recipe, swaps: Int) -> Bool {
   sheet.recipe == Recipe { ..start, seed: sheet.recipe.seed }
     and sheet.made.puzzle.cloud_count() == start.clouds.count()
-    and (start.clouds is not :on(listed) or maker.hides_all(sheet.made, listed))
+    and (start.clouds is not :on(listed) or hides_all(sheet.made, listed))
     and sheet.made.puzzle.hidden_swaps == swaps
 }
 

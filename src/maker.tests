@@ -1,6 +1,5 @@
 import ./model
 import ./puzzle { hide }
-import ./recipes { LevelCount }
 import ./samples { FewClouds, recipe_for, recipe_hiding }
 
 test "the slow solver finds exactly one answer" (
@@ -74,7 +73,7 @@ test "300 braids are tried, and no more" {
 test "if no braid takes all the clouds, the first that takes the most is kept" {
   recipe = recipe_for(4, 7, 7, each(0..3))
   var rng = random.new(recipe.seed)
-  tried = List.filled_by(300, _ => attempt(recipe, edit rng).puzzle)
+  tried = List.filled_by(300, _ => attempt(4, 7, 7, edit rng).puzzle)
   most = tried.map(puzzle => puzzle.cloud_count()).max()
   expect make(recipe).puzzle == tried.first_where(puzzle => puzzle.cloud_count() == most)
 }
