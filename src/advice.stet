@@ -2,6 +2,7 @@
 import system
 import ./braid
 import ./class_set { Incomplete }
+import ./level_list
 import ./puzzle { Puzzle }
 import ./recipes { Clouds, Recipe }
 
@@ -12,8 +13,8 @@ pub fn missing_clouds_warning(puzzle: Puzzle, asked: Clouds) -> Text? {
   visible: Text = match asked {
     :anywhere(_) => "any other level"
     :on(listed) => {
-      left = listed.numbers.filter(number => puzzle.levels[number - 1] is not :cloud)
-      "level {left.map(number => "{number}").join(" or ")} as well"
+      left = listed.indexes.filter(at => puzzle.levels[at] is not :cloud)
+      "level {level_list.join_numbers(left, " or ")} as well"
     }
   }
 

@@ -30,7 +30,7 @@ pub spec fn spreads_clouds(made: Checked) -> Bool {
 }
 
 pub spec fn hides_all(made: Checked, listed: LevelList) -> Bool {
-  every number in listed.numbers { is_cloud(made, number - 1) }
+  every at in listed.indexes { is_cloud(made, at) }
 }
 
 // Tries each level once, in a random order, until there are enough clouds. More clouds never take
@@ -77,28 +77,28 @@ fn is_beside_cloud(checked: Checked, at: Int) -> Bool {
 // second answer.
 pub fn hide_listed(lines: LineCount, key: [Swaps], listed: LevelList) -> Checked {
   require every swaps in key { braid.fits(swaps, lines) }
-  require every number in listed.numbers { number <= key.size }
+  require every at in listed.indexes { at < key.size }
   claim result.key == key and result.puzzle.lines == lines
-  claim 1 <= result.puzzle.cloud_count() <= listed.numbers.size
-  claim hides_all(result, listed) == (result.puzzle.cloud_count() == listed.numbers.size)
-  claim every at in 0..key.size { listed.numbers.has(at + 1) or not is_cloud(result, at) }
-  claim every number in listed.numbers { not could_hide(result, number - 1) }
+  claim 1 <= result.puzzle.cloud_count() <= listed.indexes.size
+  claim hides_all(result, listed) == (result.puzzle.cloud_count() == listed.indexes.size)
+  claim every at in 0..key.size { listed.indexes.has(at) or not is_cloud(result, at) }
+  claim every at in listed.indexes { not could_hide(result, at) }
 
   var checked = Checked.new(lines, key)
-  for tried, number in listed.numbers {
+  for tried, next in listed.indexes {
     invariant min(tried, 1) <= checked.puzzle.cloud_count() <= tried
     invariant (checked.puzzle.cloud_count() == tried)
-      == every done in listed.numbers[..tried] { is_cloud(checked, done - 1) }
+      == every done in listed.indexes[..tried] { is_cloud(checked, done) }
     invariant every at in 0..key.size {
-      listed.numbers[..tried].has(at + 1) or not is_cloud(checked, at)
+      listed.indexes[..tried].has(at) or not is_cloud(checked, at)
     }
 
     // More clouds never take an answer away, so one pass is enough.
-    invariant every done in listed.numbers[..tried] { not could_hide(checked, done - 1) }
+    invariant every done in listed.indexes[..tried] { not could_hide(checked, done) }
 
     spec before = checked
-    checked.try_to_hide(number - 1)
-    proof first_cloud_always_fits(before, number - 1)
+    checked.try_to_hide(next)
+    proof first_cloud_always_fits(before, next)
     prove keeps_clouds(before.puzzle, checked.puzzle)
     prove every at in 0..key.size { could_hide(before, at) or not could_hide(checked, at) }
   }

@@ -1,12 +1,17 @@
 // The levels that the teacher wants hidden.
+//
+// A level's number counts from 1, as on a sheet. Its index counts from 0, as in the rest of the
+// program. This module turns numbers into indexes as they're read, and back as they're written.
 
-// The levels are numbered from 1, as on a sheet. They're kept in rising order, so that neither a
-// puzzle nor its code can depend on the order they were typed in.
-pub type LevelList { pub readonly numbers: List<Int> }
-  claim @numbers.size >= 1 and every number in @numbers { number >= 1 }
-  claim every at, number in @numbers {
-    every earlier in 0..at { @numbers[earlier] < number }
+// The indexes are kept in rising order, so that neither a puzzle nor its code can depend on the
+// order that the levels were typed in.
+pub type LevelList { pub readonly indexes: List<Int> }
+  claim @indexes.size >= 1 and every at in @indexes { at >= 0 }
+  claim every position, at in @indexes {
+    every earlier in 0..position { @indexes[earlier] < at }
   }
+
+spec fn LevelList.numbers(self) -> [Int] { @indexes.map(at => at + 1) }
 
 // Returns none if there's no level, if one is below 1, or if one comes twice.
 pub fn LevelList.from_numbers(typed: [Int]) -> LevelList? {
@@ -14,7 +19,7 @@ pub fn LevelList.from_numbers(typed: [Int]) -> LevelList? {
     == (typed.size >= 1
       and typed.all(number => number >= 1)
       and typed.all_distinct(number => number))
-  claim if result is some(listed) { is_permutation(listed.numbers, typed) }
+  claim if result is some(listed) { is_permutation(listed.numbers(), typed) }
 
   numbers = typed.sorted()
   if (try numbers.first()) < 1 { return none }
@@ -22,7 +27,7 @@ pub fn LevelList.from_numbers(typed: [Int]) -> LevelList? {
     if numbers[at - 1] == numbers[at] { return none }
   }
 
-  LevelList { numbers }
+  LevelList { indexes: numbers.map(number => number - 1) }
 }
 
 pub proof fn order_is_ignored(typed: [Int], retyped: [Int]) {
@@ -32,16 +37,17 @@ pub proof fn order_is_ignored(typed: [Int], retyped: [Int]) {
   // The same numbers have only one rising order, and one list has a repeat only if the other does.
   permutation_distinct(typed, retyped, number => number)
   if LevelList.from_numbers(typed) is some(one) and LevelList.from_numbers(retyped) is some(other) {
-    permutation_sorted(one.numbers, other.numbers, (a, b) => a < b)
+    permutation_sorted(one.numbers(), other.numbers(), (a, b) => a < b)
   }
 }
 
-pub fn LevelList.join(self, separator: Str) -> Text {
-  @numbers.map(number => "{number}").join(separator)
+// Writes the numbers of the levels that have these indexes.
+pub fn join_numbers(indexes: [Int], separator: Str) -> Text {
+  indexes.map(at => "{at + 1}").join(separator)
 }
 
 pub LevelList is Shown {
-  fn text(self) -> Text { @join(",") }
+  fn text(self) -> Text { join_numbers(@indexes, ",") }
 }
 
 pub LevelList is FromText {

@@ -1,10 +1,10 @@
 test "levels are read in any order, and kept in rising order" {
   listed = LevelList.read(each("2,9,10", "10,9,2", "9,10,2", "10,+2,09")) else panic("refused")
-  expect listed.numbers == [2, 9, 10] and "{listed}" == "2,9,10"
+  expect listed.indexes == [1, 8, 9] and "{listed}" == "2,9,10"
 }
 
 test "one level is enough" {
-  expect LevelList.read("1") is some(listed) and listed.numbers == [1]
+  expect LevelList.read("1") is some(listed) and listed.indexes == [0]
 }
 
 test "an empty list or item is refused" {

@@ -24,7 +24,7 @@ pub data Options {
   out: cli.File?,          // where to save (the current folder if left out)
 }
   where hide is none or clouds is none, "--hide can't be given with --clouds",
-    hide is not some(listed) or listed.numbers.all(number => number <= levels),
+    hide is not some(listed) or listed.indexes.all(at => at < levels),
     "--hide lists a level that's more than --levels",
     clouds is not some(count) or count <= levels, "--clouds is more than --levels",
     swaps is none or pupils is not none, "--swaps needs --pupils",

@@ -14,25 +14,25 @@ pub type Clouds = anywhere(CloudCount) | on(LevelList)
 pub fn Clouds.count(self) -> Int {
   match self {
     :anywhere(count) => count
-    :on(listed) => listed.numbers.size
+    :on(listed) => listed.indexes.size
   }
 }
 
-// Whether a cloud may go on this level, counting from 0.
+// Whether a cloud may go on this level.
 pub spec fn Clouds.may_cover(self, at: Int) -> Bool {
-  self is not :on(listed) or listed.numbers.has(at + 1)
+  self is not :on(listed) or listed.indexes.has(at)
 }
 
 fn Clouds.code(self) -> Text {
   match self {
     :anywhere(count) => "{count}"
-    :on(listed) => "h{listed.join(".")}"
+    :on(listed) => "h{level_list.join_numbers(listed.indexes, ".")}"
   }
 }
 
 // The same recipe always makes the same puzzle.
 pub data Recipe { lines: LineCount, levels: LevelCount, clouds: Clouds, seed: Int }
-  where clouds is not :on(listed) or every number in listed.numbers { number <= levels }
+  where clouds is not :on(listed) or every at in listed.indexes { at < levels }
 
 // What's printed on a sheet, so that it can be made again.
 pub fn Recipe.code(self) -> Text { "{@lines}-{@levels}-{@clouds.code()}-{@seed}" }
