@@ -46,6 +46,9 @@ pub fn kite(at: Point, tether: Int, owner: Owner) -> Html {
     """
 }
 
+// How far below the end of their line an owner's feet are.
+pub const child_height = 104
+
 // The owner stands below the point where their line ends, and holds its handle overhead.
 pub fn child(at: Point, tether: Int, owner: Owner) -> Html {
   bunches: Html = if Int(owner) % 2 == 0 {
@@ -70,6 +73,22 @@ pub fn child(at: Point, tether: Int, owner: Owner) -> Html {
     {label(Point { x: 0, y: 73 }, 20, white, owner.letter())}
     {label(Point { x: 0, y: 126 }, 17, ink, owner.title)}
     </g>
+    """
+}
+
+// How far the grass reaches below the ground, which leaves room on it for the owners' names.
+pub const grass_depth = 44
+
+// A strip of grass for the owners to stand on, with rounded corners at its foot. Its top edge
+// starts above the ground, and climbs to the right in two waves.
+pub fn grass(ground: Int, width: Int, radius: Int) -> Html {
+  (left_top, climb) = (ground - 20, 8)
+  right_top = left_top - 2 * climb
+  waves = "q{width / 4} -26 {width / 2} {-climb}t{width / 2} {-climb}"
+  right = "v{ground + grass_depth - radius - right_top}q0 {radius} {-radius} {radius}"
+  foot = "h{2 * radius - width}q{-radius} 0 {-radius} {-radius}"
+  """
+    <path d="M0 {left_top}{waves}{right}{foot}z" fill="#c4e6ad"/>
     """
 }
 

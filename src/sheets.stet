@@ -5,15 +5,25 @@ import ./braid { Order, Swaps }
 import ./checked { Checked }
 import ./puzzle { Puzzle }
 
-const page_width = 760
-const sky_top = 150
-const braid_top = 280
-
-// The page's height on paper, which a taller drawing is scaled down to.
+// The page's size on paper, which fits both A4 and Letter with margins of 10 mm. The drawing is
+// scaled to fit it.
+const page_width_mm = 190
 const page_height_mm = 250
 
 // A copier can lose the dots of a code in smaller print than this.
 const min_points = 8
+
+// All other lengths are in the drawing's own units. Its height depends on the braid.
+const drawing_width = 760
+const center = drawing_width / 2
+const sky_top = 150    // The heading is above this.
+const braid_top = 280  // The kites are between the sky's top and this.
+const corner_radius = 18
+
+// The code has a strip of its own below the grass, and its baseline is just above the foot.
+const code_strip_height = 28
+const code_margin = 8
+const code_font_size = 13
 
 // The length of line between the braid and a kite or an owner, which keeps them clear of clouds.
 const tether = 26
@@ -34,7 +44,7 @@ fn Grid.new(puzzle: Puzzle) -> Grid {
 
 // A place, once the lines have crossed `depth` levels.
 fn Grid.point(self, place: Int, depth: Int) -> Point {
-  x = page_width / 2 + (2 * place - @lines + 1) * @column_width / 2
+  x = center + (2 * place - @lines + 1) * @column_width / 2
   Point { x, y: braid_top + depth * @level_height }
 }
 
@@ -163,23 +173,23 @@ fn clouds(puzzle: Puzzle, grid: Grid) -> List<Html> {
 
 data Heading { title: Text, lead: Text, details: List<Text> }
 
-// Puts a braid between its kites and owners, on a page that fits both A4 and Letter paper.
+// Puts a braid between its kites and owners, with the heading above them and the code below.
 fn page(puzzle: Puzzle, heading: Heading, code: Str, braid_parts: [Html]) -> Html {
   grid = Grid(puzzle)
-  ground = grid.point(0, grid.levels).y + tether + 104
-  height = ground + 72
-  center = page_width / 2
+  ground = grid.point(0, grid.levels).y + tether + art.child_height
+  height = ground + art.grass_depth + code_strip_height
+  code_size = legible(code_font_size, height)
   """
-    <svg xmlns="http://www.w3.org/2000/svg" width="190mm" height="{page_height_mm}mm" viewBox="0 0 {page_width} {height}" font-family="Helvetica, Arial, sans-serif" text-anchor="middle" stroke-linecap="round" stroke-linejoin="round">
+    <svg xmlns="http://www.w3.org/2000/svg" width="{page_width_mm}mm" height="{page_height_mm}mm" viewBox="0 0 {drawing_width} {height}" font-family="Helvetica, Arial, sans-serif" text-anchor="middle" stroke-linecap="round" stroke-linejoin="round">
     <title>{heading.title}</title>
-    <rect width="{page_width}" height="{height}" fill="{art.white}"/>
+    <rect width="{drawing_width}" height="{height}" fill="{art.white}"/>
     {heading_text(heading, height)}
-    <rect y="{sky_top}" width="{page_width}" height="{ground - sky_top}" rx="18" fill="{art.sky}"/>
-    <path d="M0 {ground - 20}q190 -26 380 -8t380 -8v62q0 18 -18 18h-724q-18 0 -18 -18z" fill="#c4e6ad"/>
+    <rect y="{sky_top}" width="{drawing_width}" height="{ground - sky_top}" rx="{corner_radius}" fill="{art.sky}"/>
+    {art.grass(ground, drawing_width, corner_radius)}
     {level_marks(grid)}
     {kites_and_owners(puzzle, grid)}
     {braid_parts}
-    <text x="{center}" y="{height - 8}" font-size="{legible(13, height)}" fill="{ink}">Puzzle {code}</text>
+    <text x="{center}" y="{height - code_margin}" font-size="{code_size}" fill="{ink}">Puzzle {code}</text>
     </svg>
     """
 }
@@ -191,12 +201,11 @@ fn legible(size: Int, height: Int) -> Int {
 }
 
 fn heading_text(heading: Heading, height: Int) -> Html {
-  x = page_width / 2
-  var drawn = art.label(Point { x, y: 42 }, 32, ink, heading.title)
-  drawn.add(art.label(Point { x, y: 79 }, 22, "#b3261e", heading.lead))
+  var drawn = art.label(Point { x: center, y: 42 }, 32, ink, heading.title)
+  drawn.add(art.label(Point { x: center, y: 79 }, 22, "#b3261e", heading.lead))
   for row, words in heading.details {
     drawn.add("""
-      <text x="{x}" y="{108 + row * 22}" font-size="{legible(16, height)}" fill="{ink}">{words}</text>
+      <text x="{center}" y="{108 + row * 22}" font-size="{legible(16, height)}" fill="{ink}">{words}</text>
       """)
   }
 
@@ -209,7 +218,7 @@ fn level_marks(grid: Grid) -> Html {
   for depth in 0..=grid.levels {
     y = grid.point(0, depth).y
     drawn.add("""
-      <path class="rule" d="M16 {y}H{page_width - 16}" stroke="#a9c6de" stroke-dasharray="2 7"/>
+      <path class="rule" d="M16 {y}H{drawing_width - 16}" stroke="#a9c6de" stroke-dasharray="2 7"/>
       """)
     if depth == 0 { continue }
     middle = Point { x: 36, y: y - grid.level_height / 2 }
