@@ -6,16 +6,10 @@ A browser is used because the reach of curves, tilted kites and text can't be re
 """
 import html
 import json
-import os
 import re
-import shutil
-import subprocess
-import sys
 from pathlib import Path
 
-# These are in millimeters. A printer needs a margin on every side.
-PAPERS = {"A4": (210, 297), "Letter": (215.9, 279.4)}
-MARGIN = 10
+from harness import LARGEST_SEED, MARGIN, PAPERS, make, run_chromium
 
 # Gives each page's size, and each shape's box with half of its stroke, in mm from the page's corner.
 MEASURE = """<pre></pre><script>
@@ -36,20 +30,11 @@ document.querySelector("pre").textContent = JSON.stringify([...document.querySel
 </script>"""
 
 
-def make_sheets(lines, levels, clouds):
-    # The largest seed has the longest code.
-    options = f"--lines {lines} --levels {levels} {clouds} --seed {2**56} --out sheets"
-    return subprocess.check_output([os.environ["PROGRAM"], *options.split()], text=True).splitlines()[1:]
-
-
-def measure(browser, files):
-    page = Path("sheets.html").absolute()
+def measure(files):
+    page = Path("sheets.html")
     page.write_text("<!doctype html>" + "".join(Path(file).read_text() for file in files) + MEASURE)
-    # Chromium's sandbox can't start as root, and it only opens the page above.
-    flags = "--headless --no-sandbox --disable-background-networking --user-data-dir=profile --dump-dom"
-    shown = subprocess.run([browser, *flags.split(), page.as_uri()], capture_output=True, text=True, timeout=120)
-    assert shown.returncode == 0, shown.stderr
-    return json.loads(html.unescape(re.search("<pre>(.*?)</pre>", shown.stdout, re.DOTALL)[1]))
+    shown = run_chromium(page, "--dump-dom")
+    return json.loads(html.unescape(re.search("<pre>(.*?)</pre>", shown, re.DOTALL)[1]))
 
 
 def is_inside(inner, outer):
@@ -61,18 +46,14 @@ def overlap(one, other):
     return all(one[side] < other[side + 2] and other[side] < one[side + 2] for side in (0, 1))
 
 
-browser = shutil.which("chromium") or shutil.which("chromium-browser") or shutil.which("google-chrome")
-if not browser:
-    Path(os.environ["SKIP_FILE"]).write_text("Chromium isn't installed")
-    sys.exit()
-
+# The largest seed has the longest code.
 files = []
 for levels in range(2, 17):
     for lines in range(3, 9):
-        files += make_sheets(lines, levels, f"--clouds {min(levels, 3)}")
+        files += make(lines=lines, levels=levels, clouds=min(levels, 3), seed=LARGEST_SEED, out="sheets").files
     # Listing every level makes the code longer still.
-    files += make_sheets(8, levels, "--hide " + ",".join(str(at + 1) for at in range(levels)))
-sheets = measure(browser, files)
+    files += make(lines=8, levels=levels, hide=range(1, levels + 1), seed=LARGEST_SEED, out="sheets").files
+sheets = measure(files)
 assert len(sheets) == len(files) == 210
 for file, sheet in zip(files, sheets):
     width, height = sheet["size"]

@@ -7,21 +7,14 @@ import ctypes
 import ctypes.util
 import itertools
 import math
-import os
 import re
-import subprocess
-import sys
 import xml.etree.ElementTree as ElementTree
-from pathlib import Path
+
+from harness import make, skip
 
 # A page, at 10 pixels to the millimeter.
 WIDTH, HEIGHT = 1900, 2500
 SKY, YELLOW, WHITE = "#e4f2fc", "#fff0a0", "#ffffff"
-
-
-def make_sheets(lines, levels, clouds, seed):
-    options = f"--lines {lines} --levels {levels} --clouds {clouds} --seed {seed} --out sheets"
-    return subprocess.check_output([os.environ["PROGRAM"], *options.split()], text=True).splitlines()[1:]
 
 
 def call(name, *arguments):
@@ -92,10 +85,9 @@ def check(file):
 name = ctypes.util.find_library("rsvg-2")
 librsvg = name and ctypes.CDLL(name)
 if not hasattr(librsvg, "rsvg_handle_render_document"):
-    Path(os.environ["SKIP_FILE"]).write_text("librsvg 2.46 or later isn't installed")
-    sys.exit()
+    skip("librsvg 2.46 or later isn't installed")
 
 # Nothing but the lines and levels changes the shape of a crossing.
 for lines, levels in itertools.product(range(3, 9), range(2, 17)):
-    for file in make_sheets(lines, levels, min(levels - 1, 2), seed=3):
+    for file in make(lines=lines, levels=levels, clouds=min(levels - 1, 2), seed=3, out="sheets").files:
         check(file)

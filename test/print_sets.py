@@ -3,19 +3,14 @@
 
 measure_sheets.py checks that a drawing stays inside its picture, so this only looks at the picture's edges.
 """
-import os
 import re
-import shutil
-import subprocess
-import sys
 import zlib
 from collections import namedtuple
 from pathlib import Path
 
-# These are in millimeters.
-PAPERS = {"A4": (210, 297), "Letter": (215.9, 279.4)}
-MARGIN = 10
-POINT = 25.4 / 72
+from harness import LARGEST_SEED, MARGIN, PAPERS, make, run_chromium
+
+POINT = 25.4 / 72  # in millimeters
 
 # `text` has no spaces, since a line break takes the place of one, and `font_sizes` has the size in points
 # of each of its characters. `places` has the corners of the picture, and the start of each piece of text.
@@ -23,23 +18,13 @@ POINT = 25.4 / 72
 Page = namedtuple("Page", "size text font_sizes places picture_tops ruled_lines")
 
 
-def make_set(options):
-    printed = subprocess.check_output([os.environ["PROGRAM"], *options.split()], text=True)
-    summary, *rows, puzzles, keys = printed.splitlines()
-    return summary.split()[1], rows, puzzles, keys
-
-
 def print_to_pdf(file, settings):
     # The added rule stands in for what's chosen in the print dialog.
-    page = Path("printed").with_suffix(Path(file).suffix).absolute()
+    page = Path("printed").with_suffix(Path(file).suffix)
     end = "</head>" if page.suffix == ".html" else "</svg>"
     page.write_text(Path(file).read_text().replace(end, f"<style>@page {{ {settings} }}</style>{end}"))
-    # Chromium's sandbox can't start as root, and it only opens the page above.
-    flags = "--headless --no-sandbox --disable-background-networking --user-data-dir=profile"
-    flags += " --no-pdf-header-footer --print-to-pdf=printed.pdf"
     Path("printed.pdf").unlink(missing_ok=True)
-    shown = subprocess.run([browser, *flags.split(), page.as_uri()], capture_output=True, text=True, timeout=120)
-    assert shown.returncode == 0, shown.stderr
+    run_chromium(page, "--no-pdf-header-footer", "--print-to-pdf=printed.pdf")
     return Path("printed.pdf").read_bytes().decode("latin-1")
 
 
@@ -125,18 +110,16 @@ def check_legible(page, where):
     assert smallest >= 8, f"{where}: the heading or the code is {smallest:.1f} point"
 
 
-def check_single(options, paper):
-    printed = subprocess.check_output([os.environ["PROGRAM"], *options.split()], text=True)
-    summary, *files = printed.splitlines()
-    for file in files:
+def check_single(made, paper):
+    for file in made.files:
         [page] = print_pages(file, paper, MARGIN)
-        assert page.text.endswith(f"Puzzle{summary.split()[1]}"), f"{file} on {paper}"
+        assert page.text.endswith(f"Puzzle{made.name}"), f"{file} on {paper}"
         check_legible(page, f"{file} on {paper}")
 
 
-def check(options, paper, margin=MARGIN):
+def check_set(made, paper, margin=MARGIN):
     """Returns how many pages the marking list takes."""
-    name, rows, *files = make_set(options)
+    name, _, rows, files = made
     puzzles, keys = (print_pages(file, paper, margin) for file in files)
     marking, keys = keys[: -len(rows)], keys[-len(rows) :]
     where = f"set {name} on {paper}"
@@ -159,15 +142,13 @@ def check(options, paper, margin=MARGIN):
     return len(marking)
 
 
-browser = shutil.which("chromium") or shutil.which("chromium-browser") or shutil.which("google-chrome")
-if not browser:
-    Path(os.environ["SKIP_FILE"]).write_text("Chromium isn't installed")
-    sys.exit()
+# Rounding the largest seed down keeps its 17 digits, for the longest codes, and leaves more than the
+# 2000 seeds above it that a set may need.
+LONG_SEED = LARGEST_SEED // 10_000 * 10_000
 
-long_seed = 2**56 - 7936
 for paper in PAPERS:
-    assert check("--lines 3 --levels 2 --clouds 1 --seed 0 --pupils 1", paper) == 1
-    assert check(f"--lines 4 --levels 16 --clouds 7 --seed {long_seed} --pupils 40", paper) > 1
-    assert check(f"--lines 8 --levels 16 --clouds 5 --seed {long_seed} --pupils 2", paper, margin=25) == 1
-    assert check(f"--lines 8 --levels 16 --hide 12,14,16 --seed {long_seed} --pupils 2", paper) == 1
-    check_single(f"--lines 8 --levels 16 --hide {','.join(map(str, range(1, 17)))} --seed {2**56}", paper)
+    assert check_set(make(lines=3, levels=2, clouds=1, seed=0, pupils=1), paper) == 1
+    assert check_set(make(lines=4, levels=16, clouds=7, seed=LONG_SEED, pupils=40), paper) > 1
+    assert check_set(make(lines=8, levels=16, clouds=5, seed=LONG_SEED, pupils=2), paper, margin=25) == 1
+    assert check_set(make(lines=8, levels=16, hide=[12, 14, 16], seed=LONG_SEED, pupils=2), paper) == 1
+    check_single(make(lines=8, levels=16, hide=range(1, 17), seed=LARGEST_SEED), paper)

@@ -3,11 +3,11 @@
 
 The solver only works downward, so it shares no method with the program's search.
 """
-import os
 import re
-import subprocess
 import xml.etree.ElementTree as ElementTree
 from pathlib import Path
+
+from harness import LARGEST_SEED, make
 
 
 def read_sheet(svg):
@@ -59,48 +59,39 @@ def solve(kites, owners, levels, total):
     return ways.get((owners, total), [])
 
 
-def ask_for(clouds):
-    """`clouds` is a number, or a list of levels."""
-    return f"--clouds {clouds}" if isinstance(clouds, int) else f"--hide {','.join(map(str, clouds))}"
-
-
-def count_missing(clouds, shown):
+def count_missing(shown, clouds=None, hide=None):
     """Checks that a sheet has only clouds that were asked for, and returns how many it lacks."""
     hidden = {number for number, moves in enumerate(shown, 1) if not moves}
-    asked = clouds if isinstance(clouds, int) else len(clouds)
-    assert 1 <= len(hidden) <= asked and (isinstance(clouds, int) or hidden <= set(clouds)), (clouds, hidden)
+    asked = len(hide) if hide else clouds
+    assert 1 <= len(hidden) <= asked and (not hide or hidden <= set(hide)), (clouds, hide, hidden)
     return asked - len(hidden)
 
 
-def check(lines, levels, clouds, seed):
+def check(lines, levels, seed, **clouds_or_hide):
     """Returns how many clouds didn't fit."""
-    options = f"--lines {lines} --levels {levels} {ask_for(clouds)} --seed {seed} --out sheets"
-    printed = subprocess.check_output([os.environ["PROGRAM"], *options.split()], text=True)
-    _, puzzle_file, key_file = printed.splitlines()
+    code, _, _, (puzzle_file, key_file) = make(lines=lines, levels=levels, seed=seed, out="sheets", **clouds_or_hide)
 
     kites, owners, shown, words = read_sheet(Path(puzzle_file).read_text())
-    assert (len(kites), len(shown)) == (lines, levels), options
+    assert (len(kites), len(shown)) == (lines, levels), code
     total = int(re.search(r"exactly (\d+) swap", words)[1])
     key_kites, key_owners, key, _ = read_sheet(Path(key_file).read_text())
-    assert (key_kites, key_owners) == (kites, owners), options
-    assert solve(kites, owners, shown, total) == [key], options
-    return count_missing(clouds, shown)
+    assert (key_kites, key_owners) == (kites, owners), code
+    assert solve(kites, owners, shown, total) == [key], code
+    return count_missing(shown, **clouds_or_hide)
 
 
-def check_set(lines, levels, clouds, seed, pupils):
-    options = f"--lines {lines} --levels {levels} {ask_for(clouds)} --seed {seed} --pupils {pupils}"
-    printed = subprocess.check_output([os.environ["PROGRAM"], *options.split()], text=True)
-    summary, *rows, puzzles_file, keys_file = printed.splitlines()
+def check_set(lines, levels, seed, pupils, **clouds_or_hide):
+    name, summary, rows, files = make(lines=lines, levels=levels, seed=seed, pupils=pupils, **clouds_or_hide)
     total = int(re.search(r"hiding (\d+) swap", summary)[1])
     puzzles, keys = (
         [read_sheet(svg) for svg in re.findall("<svg.*?</svg>", Path(file).read_text(), re.DOTALL)]
-        for file in (puzzles_file, keys_file)
+        for file in files
     )
-    assert len(rows) == len(puzzles) == len(keys) == len({tuple(key) for _, _, key, _ in keys}) == pupils, options
+    assert len(rows) == len(puzzles) == len(keys) == len({tuple(key) for _, _, key, _ in keys}) == pupils, name
 
     neighbors_drawing = None
     for row, (kites, owners, shown, words), (_, _, key, _) in zip(rows, puzzles, keys):
-        assert (len(kites), len(shown), count_missing(clouds, shown)) == (lines, levels, 0), row
+        assert (len(kites), len(shown), count_missing(shown, **clouds_or_hide)) == (lines, levels, 0), row
         assert f"exactly {total} swap" in words and solve(kites, owners, shown, total) == [key], row
         assert row.split(" ", 2)[2] == spell_out(kites, shown, key), row
         drawing = {at: key[at] for at in range(levels) if not shown[at]}
@@ -119,23 +110,23 @@ def spell_out(order, shown, answer):
 
 
 for seed in range(10):
-    check(5, 6, 2, seed)
-    check(6, 9, 4, seed)
-check(3, 2, 1, 0)
-check(3, 16, 16, 0)
-check(8, 2, 2, 0)
-check(8, 16, 16, 2**56)  # The largest of everything.
+    check(5, 6, clouds=2, seed=seed)
+    check(6, 9, clouds=4, seed=seed)
+check(3, 2, clouds=1, seed=0)
+check(3, 16, clouds=16, seed=0)
+check(8, 2, clouds=2, seed=0)
+check(8, 16, clouds=16, seed=LARGEST_SEED)  # The largest of everything.
 
-check_set(3, 3, 1, 0, 6)  # The longest set of this size.
-check_set(5, 6, 2, 0, 40)
-check_set(4, 16, 7, 0, 40)
-check_set(8, 16, 3, 2**56 - 1999, 40)
+check_set(3, 3, clouds=1, seed=0, pupils=6)  # The longest set of this size.
+check_set(5, 6, clouds=2, seed=0, pupils=40)
+check_set(4, 16, clouds=7, seed=0, pupils=40)
+check_set(8, 16, clouds=3, seed=LARGEST_SEED - 1999, pupils=40)
 
 # Some of these braids would have a second answer with both levels hidden.
 for listed in ([6, 1], [3, 4]):
-    assert {check(5, 6, listed, seed) for seed in range(10)} == {0, 1}
-    check_set(5, 6, listed, 0, 5)
-    check_set(5, 6, listed, 0, 40)
-check(8, 16, list(range(1, 17)), 2**56)
-check_set(8, 16, [16], 2**56 - 1999, 40)
-check_set(8, 16, [1, 8, 16], 2**56 - 1999, 40)
+    assert {check(5, 6, hide=listed, seed=seed) for seed in range(10)} == {0, 1}
+    check_set(5, 6, hide=listed, seed=0, pupils=5)
+    check_set(5, 6, hide=listed, seed=0, pupils=40)
+check(8, 16, hide=range(1, 17), seed=LARGEST_SEED)
+check_set(8, 16, hide=[16], seed=LARGEST_SEED - 1999, pupils=40)
+check_set(8, 16, hide=[1, 8, 16], seed=LARGEST_SEED - 1999, pupils=40)
