@@ -1,38 +1,48 @@
 # Missing Twists in the Braid
 
-Makes picture puzzles for introducing permutations. Kite lines swap places with their neighbors on
-the way down the page, and clouds hide some of the levels. Given how many swaps are hidden, the
-solver draws them in so that every line reaches its owner. There's exactly one way.
+This command makes picture puzzles for a teacher who is introducing permutations. To build it and make
+a puzzle, run these from the project's folder:
 
     stet build -o tmp/braid
-    tmp/braid --out tmp/sheets
-    tmp/braid --lines 7 --levels 9 --clouds 3 --seed 42 --out tmp/sheets
+    tmp/braid --seed 3 --out tmp/sheets
 
-A puzzle is two SVG pages, such as `braid-7-9-3-42-puzzle.svg` and `braid-7-9-3-42-key.svg`. The
-key shows each line in its kite's color, rings the hidden swaps, and spells out the row after each
-level. Both fit A4 or Letter paper with margins of 10 mm, where the heading and the code are at least
+The second command prints:
+
+    Puzzle 5-6-2-3 hides 2 swaps behind 2 clouds.
+    tmp/sheets/braid-5-6-2-3-puzzle.svg
+    tmp/sheets/braid-5-6-2-3-key.svg
+
+Open the two files in a browser to see or print them. On the puzzle, kite lines swap places with their
+neighbors on the way down the page, and clouds hide some of the levels. The pupil is told how many swaps
+are hidden, and draws them in so that every line reaches its owner. There's exactly one way. The key
+shows each line in its kite's color, rings the hidden swaps, and spells out the row after each level.
+
+Both pages fit A4 or Letter paper with margins of 10 mm, where the heading and the code are at least
 8 point. Wider margins may shrink them.
 
-| Option | | Default |
+## Options
+
+| Option | Meaning | Default |
 |-|-|-|
 | `--lines N` | kites, from 3 to 8 | 5 |
 | `--levels N` | levels, from 2 to 16 | 6 |
 | `--clouds N` | levels to hide, from 1 up to all of them | 2 |
 | `--hide 2,4` | which levels to hide, in place of `--clouds` | chosen for you |
-| `--seed N` | repeats a puzzle or a set | random |
+| `--seed N` | repeats a puzzle or a set, from 0 to 2^56 | random |
 | `--pupils N` | makes a set of 1 to 40 sheets | a single puzzle |
 | `--swaps N` | swaps that each sheet of a set hides, from clouds to clouds × (lines ÷ 2, rounded down) | the total that fills a set first |
 | `-o`, `--out FOLDER` | where to save | the current folder |
 
 An option that's given twice is refused, even with the same value, or as both `-o` and `--out`.
 
-The code at the foot of each page is its lines, levels, clouds and seed, so it can be made again.
-**That remakes the key too,** so a pupil who has the command can get the answer from their own sheet.
+The code at the foot of each page gives its lines, levels, clouds and seed, as in `5-6-2-3`, so the
+puzzle can be made again. **That remakes the key too,** so a pupil who has the command can get the
+answer from their own sheet.
 
 One cloud is a warm-up, and three or more take real thought. A level stays visible if hiding it would
 allow a second answer, so a puzzle may get fewer clouds than you asked for, and the command then says
 so. Expect two at most with three lines, and about five with more. Four lines can take more still, but
-from about five clouds up, nearly all of them hide the same pair of swaps.
+from about five clouds up, nearly all of them hide the same pair of swaps, even across a set.
 
 ## Choosing where the clouds go
 
@@ -50,9 +60,10 @@ This makes `7-12-h9.10.12-1`:
     tmp/braid --lines 7 --levels 12 --hide 9,10,12 --seed 1
 
 **Even a listed level stays visible if hiding it would allow a second answer.** The levels are tried
-from the top, and the command names any that stayed visible. The code still lists them all. Try another
-seed, or add `--pupils 1` to search for a sheet that has them all. At the default size, both clouds fit
-on about 7 seeds in 10 with `--hide 1,6`, and about 4 in 10 with `--hide 3,4`.
+from the top, and no other braid is tried. The command saves the puzzle anyway, and names the levels that
+stayed visible. The code still lists them all. Try another seed, or add `--pupils 1` to search for a
+sheet that has them all. At the default size, both clouds fit on about 7 seeds in 10 with `--hide 1,6`,
+and about 4 in 10 with `--hide 3,4`.
 
 With `--pupils`, every sheet has all the listed levels hidden. Puzzles that are short of clouds are
 skipped, however many there are.
@@ -106,7 +117,7 @@ So give each lesson its own seed, far from the others, or leave the seed out. Th
 but doesn't rule them out.
 
 ## What's proved
-For every puzzle that the command makes, before it's drawn:
+The compiler proves these rules for every puzzle that the command makes, before it's drawn:
 - The key has the stated number of hidden swaps, agrees with the visible levels, and brings every line
   to its owner.
 - No other placement of that many swaps does, even one that leaves a cloud empty.
@@ -123,9 +134,9 @@ For every puzzle that the command makes, before it's drawn:
 The clouds needn't be on the best levels. Another choice might fit more of them, or keep them apart.
 With `--seed 1`, for example, `--hide 2,4,6` gets one cloud, though `--hide 4,6` gets two.
 
-For every set that it makes:
-- It has exactly the sheets, lines, levels and clouds that were asked for. With `--hide`, every sheet
-  hides all the listed levels.
+It also proves these for every set:
+- The set has exactly the sheets, lines, levels and clouds that were asked for. With `--hide`, every
+  sheet hides all the listed levels.
 - Every sheet hides the same number of swaps, which is `--swaps` if that was given.
 - No two sheets share a braid.
 - No two in a row are solved by the same drawing, though their answers may have the same letters.
@@ -141,39 +152,54 @@ writing their codes and the marking list, and saving. It isn't proved that a set
 command always finishes without crashing.
 
 ## What's only tested
-- That the pictures show the puzzle and its key. The tests read them back, and a script solves the
-  built program's sheets from the SVG alone, up to the largest size.
-- On sheets of every size: that each line has two loose ends in every cloud, the key's clouds are
-  where the puzzle's are, the line that moves right passes over the other, and the code is at the foot.
-- That a picture viewer shows which line passes over, and keeps the key's yellow inside its rings. A
-  script paints every size with librsvg, and is skipped where there's no librsvg.
-- That the whole drawing lies inside a page that fits A4 and Letter with margins of 10 mm, and that
-  nothing overlaps the heading or the code. A script measures every size in Chromium, with that machine's
-  fonts, and is skipped where there's no Chromium.
-- That the heading and the code are at least 8 point. That's worked out from the SVG for every size, and
-  read back from Chromium's print of three sets and of the sheets with the longest code.
-- That the puzzle sheet gives nothing away. The code that draws it is also never given the key.
-- Which puzzles join a set, which total is chosen, and when the search gives up. It's compared with a
-  slow chooser, and tried on both sides of each limit.
-- That a set's pages hold the very pictures that their codes make alone, and that nothing else in the
-  puzzles' file depends on the answers.
-- That each row of the marking list gives its sheet's answer. A script solves whole sets from the SVG.
-- That a set prints one sheet to a page on A4 and Letter, with nothing cut off, and its list in at least
-  10 point. A script prints four sets in Chromium, and is skipped where there's none. No other
-  browser is tried.
-- That a printed code remakes its sheet, and a name its set, in later versions too.
-  src/printed_codes.txt pins 50 codes' braids, and a test pins the seeds of seven sets.
-- That listed levels are tried from the top, which decides the ones that stay visible. It's compared
-  with the slow solver.
-- That a tangled braid is found for every size, that up to 300 are tried, and that the best is kept.
-- That no kill, power cut or failing disk leaves a puzzle without its key, or half a sheet, and that
-  two runs can share a folder. These are simulated.
-- The command's options, files, messages and exit codes, and saving through a link to a folder.
-- That the proofs mean by a swap and an answer what the spec does (`has_swap` and `solves`). The
-  search is compared with a slow solver that was written from the spec's words.
+**The rules.** The proofs rely on definitions of a swap and an answer (`has_swap` and `solves`). To check
+that those mean what the spec does, the search is compared with a slow solver that was written from the
+spec's words.
+
+**The choices.** Tests check that every size has a tangled braid, how many braids are tried, and which is
+kept. The slow solver checks which listed levels stay visible. A slow chooser checks which puzzles join a
+set, which total is chosen and when the search gives up, and each limit is tried on both sides.
+
+**The pictures.** Tests read the SVG back, to check that it shows the puzzle and its key. At every size,
+they check the loose ends in each cloud, which line passes over, that the key's clouds are where the
+puzzle's are, and that the code is at the foot. One script solves the built program's sheets from the SVG
+alone, up to the largest size. Another paints every size with librsvg, to check that a picture viewer
+shows the crossings and keeps the key's yellow inside its rings.
+
+**The answers.** Tests check that neither a puzzle sheet nor a set's file of puzzles gives anything away,
+and the code that draws them is never given a key. They also check that a set's pages hold the very
+pictures that their codes make alone. A script solves whole sets, to check each row of the marking list.
+
+**Printing.** A script measures every size in Chromium, to check that the drawing fits A4 and Letter, and
+that nothing overlaps the heading or even the longest code. Another prints four sets, to check that each
+sheet has its own page, nothing is cut off, and the marking list is at least 10 point. The size of the
+heading and the code is worked out for every size of puzzle, and read back from some of those prints.
+The scripts use their own machine's fonts, and try no other browser.
+
+**Codes.** Tests check that a code remakes its sheet, and a name its set. To keep that true in later
+versions, they pin the braids of 50 codes and the seeds of seven sets.
+
+**The command.** Tests run it on a simulated machine, to check its options, files, messages and exit
+codes, and how it treats links. They check that no kill, power cut or failing disk leaves half a file, or
+a puzzle without its key, and that two runs can share a folder.
 
 ## What's checked at run time
-- The options' ranges, that there are no more clouds than levels, and that `--swaps` has `--pupils`.
-- That no option is given twice.
-- That `--hide` lists only levels that the puzzle has, once each, and comes without `--clouds`.
-- Any index or sum that the compiler couldn't prove safe. A bug there stops the command.
+The command refuses an option that's out of range or given twice, more clouds than levels, and `--swaps`
+without `--pupils`. It refuses a `--hide` that repeats a level, lists one that the puzzle doesn't have, or
+comes with `--clouds`. It also checks any index or sum that the compiler couldn't prove safe, so a bug
+there stops the command.
+
+## Working on the code
+Run `stet prove` for the proofs, and `stet test --scripts` for the tests and the scripts in test/. A
+script that needs Chromium or librsvg is skipped where that isn't installed. NOTES.md has the rules that a
+change has to keep.
+
+Start reading at src/main.stet. Each module's tests are beside it.
+- `options` turns the command line into a recipe, and `recipes` gives that its code.
+- `maker` makes the recipe's puzzle. It has `tangling` invent a braid, and `hiding` place the clouds.
+  **Changing a random draw in any of these three would break printed codes.**
+- `braid` and `puzzle` define swaps and answers. `checked` allows a cloud only if `search` finds no second
+  answer.
+- `class_set` chooses a set's puzzles, and `marking` spells out their answers.
+- `sheets` and `art` draw the pictures, `booklets` gathers a set's, and `saving` writes the two files.
+- `advice` words the message for a puzzle or a set that falls short.
